@@ -1,0 +1,103 @@
+// The pins of one game, and the points that they've given.
+import ./house { Spot, Wall, find_contact }
+import ./motion { tick_seconds }
+import ./vector { Vector }
+
+// In millimeters. A pin takes up more of the floor once it's lying down.
+pub const standing_radius = 9.0
+pub const lying_radius = 15.0
+
+// How fast the floor slows a skidding pin, in millimeters a second each second.
+const friction = 420.0
+
+// A skidding pin that's slower than this can't knock another down, or wake anyone.
+const harmless_speed = 45.0
+
+// A pin that has been knocked down. `heading` is the angle at which it lies.
+pub data Fall { tick: Int, position: Vector, velocity: Vector, heading: F64 }
+
+pub data Pin { spot: Spot, fall: Fall? = none }
+
+pub fn Pin.is_down(self) -> Bool { @fall is not none }
+
+pub type Rack { pub readonly pins: List<Pin>, pub readonly points: Int }
+  // Each pin that's down has counted once, and no pin that's standing has counted at all.
+  claim @points == @pins.sum(pin => if pin.is_down() { pin.spot.value } else { 0 })
+
+pub fn Rack.new(spots: [Spot]) -> Rack {
+  claim result.points == 0 and result.pins.all(pin => not pin.is_down())
+
+  Rack { pins: spots.map(spot => Pin { spot }), points: 0 }
+}
+
+// No pin has stood up again or changed its value, so none can count a second time.
+pub spec fn Rack.follows(self, earlier: Rack) -> Bool {
+  @pins.size == earlier.pins.size and every i in 0..@pins.size {
+    @pins[i].spot.value == earlier.pins[i].spot.value
+      and (@pins[i].is_down() or not earlier.pins[i].is_down())
+  }
+}
+
+// Sends a pin skidding. Returns true if it was standing, and so has only now counted.
+pub fn Rack.knock(edit self, index: Int, velocity: Vector, tick: Int) -> Bool {
+  require 0 <= index < @pins.size
+  claim result == not (old @pins)[index].is_down() and @pins[index].is_down()
+  claim @points == old @points + (if result { @pins[index].spot.value } else { 0 })
+  claim @follows(old self)
+
+  edit pin = @pins[index]
+  if edit pin.fall is some(fall) {
+    fall.velocity = velocity
+    return false
+  }
+
+  pin.fall = Fall { tick, position: pin.spot.position, velocity, heading: velocity.angle() }
+  @points += pin.spot.value
+  true
+}
+
+// Moves the fallen pins on by one tick.
+pub fn Rack.skid(edit self, walls: [Wall]) {
+  claim @follows(old self) and @points == old @points
+
+  for edit pin in @pins {
+    if edit pin.fall is some(fall) { fall.skid(walls) }
+  }
+}
+
+fn Fall.skid(edit self, walls: [Wall]) {
+  speed = @velocity.length()
+  if speed == 0.0 { return }
+  @velocity = @velocity.direction() * max(speed - friction * tick_seconds, 0.0)
+  @position += @velocity * tick_seconds
+
+  // A pin is heavier at one end, so it swings round as it slides.
+  @heading += speed * tick_seconds / 70.0
+
+  if find_contact(walls, @position, lying_radius) is some(contact) {
+    @position = contact.point + contact.outward * lying_radius
+    @velocity -= contact.outward * (1.5 * min(@velocity.dot(contact.outward), 0.0))
+  }
+}
+
+pub fn Pin.position(self) -> Vector { @fall?.position else @spot.position }
+
+pub fn Pin.radius(self) -> F64 {
+  if @is_down() { lying_radius } else { standing_radius }
+}
+
+// Whether this pin is skidding into something round, fast enough to matter.
+pub fn Pin.crashes_into(self, center: Vector, radius: F64) -> Bool {
+  fall = @fall else return false
+  fall.velocity.length() > harmless_speed
+    and fall.position.distance_to(center) < radius + lying_radius + 0.5
+}
+
+// The velocity that a skidding pin gives to the standing pin at `index`, if one has run into it.
+pub fn Rack.crash_at(self, index: Int) -> Vector? {
+  target = @pins[index]
+  if target.is_down() { return none }
+  culprit = try @pins.first_where(pin => pin.crashes_into(target.position(), standing_radius))
+  fall = try culprit.fall
+  (target.position() - fall.position).direction() * (fall.velocity.length() * 0.7)
+}

@@ -7,7 +7,7 @@ pub const rim_radius = 20
 pub const rim_height = 15
 
 // What one pull of the string gives.
-pub const full_energy = 10_000_000_000_000
+pub const full_energy = 20_000_000_000_000
 
 // With only this much spin left, the top leans so far that its rim is on the floor.
 const spent_energy = full_energy / 20
@@ -16,7 +16,7 @@ const spent_energy = full_energy / 20
 pub const least_wear = full_energy / (60 * ticks_per_second)
 
 // The speed of the rim at full spin, in millimeters a second.
-const fastest_rim = 520.0
+const fastest_rim = 450.0
 
 // As seen from above.
 pub table Spin     | sign: Int {
@@ -25,12 +25,12 @@ pub table Spin     | sign: Int {
 }
 
 // `grip` is how much of the rim's slip against a wall becomes a kick, and `bounce` is how well the
-// top springs back. `wear` is the millionths of its spin that it loses in a tick. `curl` is the
-// radius of the curve that it walks on an open floor, in millimeters.
-pub table Tip | grip: Percent | bounce: Percent | wear: Int | curl: F64 {
-  needle      | 22            | 85              | 250       | 900.0
-  bead        | 40            | 70              | 350       | 260.0
-  cork        | 62            | 50              | 500       | 110.0
+// top springs back. `wear` is the millionths of its spin that it loses in a tick. `swerve` is how
+// sharply it turns just after a kick, in radians a second.
+pub table Tip | grip: Percent | bounce: Percent | wear: Int | swerve: F64 {
+  needle      | 26            | 92              | 100       | 0.7
+  bead        | 40            | 74              | 250       | 3.3
+  cork        | 50            | 62              | 750       | 6.5
 }
 
 pub type Top {
@@ -42,10 +42,10 @@ pub type Top {
   claim @spin_energy >= 0 and @spin_energy + @velocity.energy() <= full_energy
 
 // Throwing is wasteful, so a hard throw leaves a good deal less for the spin.
-const throw_cost = 8
+const throw_cost = 16
 
 pub fn Top.new(tip: Tip, spin: Spin, velocity: Velocity) -> Top {
-  require velocity.energy() <= full_energy / 10
+  require velocity.energy() <= full_energy / 20
   claim result.is_upright() and result.tip == tip and result.spin == spin
 
   Top { tip, spin, velocity, spin_energy: full_energy - throw_cost * velocity.energy() }
@@ -56,16 +56,17 @@ pub fn Top.energy(self) -> Int { @spin_energy + @velocity.energy() }
 // The rate of spin, from 0 to 1.
 pub fn Top.spin_rate(self) -> F64 { (F64(@spin_energy) / F64(full_energy)).sqrt() }
 
-// The spin that's left before the rim comes down, which is 0 only once it has.
-pub fn Top.percent_left(self) -> Int {
-  claim 0 <= result <= 100 and (result > 0) == @is_upright()
+// The thousandths of its useful spin that are left. That's 0 only once the rim is down.
+pub fn Top.stamina(self) -> Int {
+  claim 0 <= result <= 1000 and (result > 0) == (@spin_energy > spent_energy)
 
-  (max(@spin_energy - spent_energy, 0) * 100).ceil_div(full_energy - spent_energy)
+  max(@spin_energy - spent_energy, 0).ceil_div((full_energy - spent_energy) / 1000)
 }
 
-// The slope of the axis away from upright, in thousandths.
+// The slope of the axis away from upright, in thousandths. It grows slowly at first.
 pub fn Top.lean(self) -> Int {
-  rim_height * 1000 / rim_radius * spent_energy / max(@spin_energy, spent_energy)
+  tiredness = 1000 - @stamina()
+  30 + 720 * (tiredness * tiredness * tiredness) / 1_000_000_000
 }
 
 // The low side of the rim has dropped by the rim's radius times the lean. It reaches the floor when
@@ -148,7 +149,7 @@ proof fn least_kick_is_cheap(velocity: Velocity, normal: Normal, sign: Int) {
   require velocity.energy() <= full_energy and (sign == 1 or sign == -1)
   claim velocity.pushed_along(normal, sign).energy() - velocity.energy() <= spent_energy / 2
 
-  prove -4_000_000 <= velocity.x <= 4_000_000 and -4_000_000 <= velocity.y <= 4_000_000
+  prove -5_000_000 <= velocity.x <= 5_000_000 and -5_000_000 <= velocity.y <= 5_000_000
 }
 
 // Glances off something light, such as a pin, which gives no kick.

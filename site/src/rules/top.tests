@@ -17,7 +17,7 @@ test "a head-on top is kicked the way that a wheel would roll, on each of a room
   var top = thrown(toward.x * 200.0, toward.y * 200.0, spin)
   kick = top.brush_wall(Normal.facing(toward * -1.0))
   expect kick > 100
-  expect top.velocity.vector() == rolls * (way * F64(kick)) - toward * 140.0
+  expect top.velocity.vector() == rolls * (way * F64(kick)) - toward * 148.0
 }
 
 test "a top that already outruns its rim is still kicked forward, and still pays" {
@@ -43,10 +43,10 @@ test "cork kicks hardest, and a needle most gently" {
 }
 
 test "a harder throw leaves less spin" {
-  expect thrown(0.0, 0.0, :clockwise).percent_left() == 100
+  expect thrown(0.0, 0.0, :clockwise).stamina() == 1000
 
-  // 8 × 500,000² is a fifth of the string's energy, and a twentieth can't be used: 75 / 95.
-  expect thrown(0.0, -500.0, :clockwise).percent_left() == 79
+  // 16 × 500,000² is a fifth of the string's energy, and a twentieth can't be used: 75 / 95.
+  expect thrown(0.0, -500.0, :clockwise).stamina() == 790
 }
 
 test "left alone, a top leans further and further until its rim is down" (tip: Tip) {
@@ -59,12 +59,12 @@ test "left alone, a top leans further and further until its rim is down" (tip: T
   }
 
   // A rim that's 20 mm out and 15 mm up meets the floor at a slope of three in four.
-  expect top.lean() == 750 and top.percent_left() == 0
+  expect top.lean() == 750 and top.stamina() == 0
 }
 
 test "the floor can't give a top a speed that its spin couldn't pay for" {
   var top = thrown(0.0, 100.0, :clockwise)
-  top.walk(Velocity { x: 4_000_000 })
+  top.walk(Velocity { x: 5_000_000 })
   expect top.velocity == Velocity { y: 100_000 }
 }
 

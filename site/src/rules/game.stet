@@ -1,0 +1,73 @@
+// A game is three visits to one house. Pins that fall stay down for the visits that follow.
+import ./house { Plan, Wall }
+import ./houses { House }
+import ./launch { Launch }
+import ./pins { Rack }
+import ./vector { Vector }
+import ./visit { Event, Visit }
+
+pub const visits_in_a_game = 3
+
+pub type Phase = aiming | spinning | finished
+
+pub type Game {
+  pub readonly house: House,
+  pub readonly plan: Plan,
+  walls: List<Wall>,
+  pub readonly rack: Rack,
+  pub readonly visits: List<Visit> = [],
+  pub readonly clock: Int = 0,
+}
+  claim @visits.size <= visits_in_a_game
+  // Only one top spins at a time.
+  claim every i in 1..@visits.size { @visits[i - 1].is_over() }
+  // The visits' own lists of pins add up to just what's lying on the floor.
+  claim @visits.sum(visit => visit.fallen.sum()) == @rack.points
+
+pub fn Game.new(house: House) -> Game {
+  plan = house.plan()
+  Game { house, walls: plan.obstacles(), rack: Rack(plan.spots), plan }
+}
+
+pub fn Game.phase(self) -> Phase {
+  if @visits.last() is some(visit) and not visit.is_over() { return :spinning }
+  if @visits.size < visits_in_a_game { :aiming } else { :finished }
+}
+
+pub fn Game.score(self) -> Int { @visits.sum(visit => visit.points()) }
+
+// She dozes off again between visits, but stays up once the last has woken her.
+pub fn Game.is_chinchilla_awake(self) -> Bool { @visits.last()?.woke_chinchilla else false }
+
+pub fn Game.launch(edit self, launch: Launch) {
+  // Once a top is on its way, the player can only watch.
+  claim if old @phase() != :aiming { identical(self, old self) }
+  claim if old @phase() == :aiming {
+    @phase() == :spinning and @visits.size == old @visits.size + 1
+  }
+
+  claim identical(@rack, old @rack)
+
+  if @phase() == :aiming { @visits.push(Visit(launch)) }
+}
+
+pub fn Game.step(edit self) -> List<Event> {
+  claim @rack.follows(old @rack)
+
+  // Once the rim is down, nothing moves and nothing scores.
+  claim if old @phase() != :spinning { identical(self, Game { ..old self, clock: @clock }) }
+
+  @clock += 1
+  if @phase() != :spinning { return [] }
+  @visits[@visits.size - 1].step(@plan, @walls, edit @rack, @clock)
+}
+
+// Where a top would go in its first `ticks`, if it were launched now.
+pub fn Game.foresee(self, launch: Launch, ticks: Int) -> List<Vector> {
+  var visit = Visit(launch), rack = copy @rack
+  while visit.ticks < ticks and not visit.is_over() {
+    _ = visit.step(@plan, @walls, edit rack, @clock)
+  }
+
+  visit.trail
+}

@@ -1,0 +1,20 @@
+// All that the player gets to decide.
+import ./motion { Velocity }
+import ./top { Spin, Tip, Top }
+import ./vector { Vector, from_angle }
+
+pub const widest_aim = 85
+pub const hardest_throw = 10
+
+// In degrees, to the right of straight ahead.
+pub type Aim = Int where -widest_aim <= it <= widest_aim
+pub type Throw = Int where 1 <= it <= hardest_throw
+
+pub data Launch { tip: Tip = :bead, spin: Spin = :clockwise, aim: Aim = 0, throw: Throw = 5 }
+
+pub fn Launch.direction(self) -> Vector { from_angle(F64(@aim - 90).to_radians()) }
+
+pub fn Launch.top(self) -> Top {
+  speed = 120.0 + 40.0 * F64(@throw)
+  Top(@tip, @spin, Velocity.from_vector(@direction() * speed))
+}

@@ -1,0 +1,155 @@
+// One turn: a top's wander through a house, from the doorstep until its rim touches the floor.
+import ./house { Plan, Wall, basket_radius, doorstep, find_contact }
+import ./launch { Launch }
+import ./motion { Normal, Velocity, tick_seconds, ticks_per_second }
+import ./pins { Rack }
+import ./top { Top, full_energy, least_wear, rim_height, rim_radius }
+import ./vector { Vector, from_angle }
+
+pub const waking_penalty = 50
+
+// What there is to see and hear. A kick's `push` is the velocity that it added.
+pub type Event =
+  | kick(point: Vector, push: Vector)
+  | pin_fell(point: Vector, value: Int)
+  | chinchilla_woke
+  | rim_down
+
+pub type Visit {
+  pub readonly launch: Launch,
+  pub readonly top: Top,
+  pub readonly position: Vector = doorstep,
+
+  // The direction that the top leans in, as an angle. It swings round with the spin.
+  pub readonly wobble: F64 = 0.0,
+
+  // How sharply the latest kick is still turning the top, in radians a second.
+  swerve: F64 = 0.0,
+  pub readonly ticks: Int = 0,
+
+  // Where the tip has been, and the names of the rooms in the order that it first came to them.
+  pub readonly trail: List<Vector> = [doorstep],
+  pub readonly rooms: List<Text> = [],
+
+  // The values of the pins that fell, in order.
+  pub readonly fallen: List<Int> = [],
+  pub readonly woke_chinchilla: Bool = false,
+}
+  // Every tick has cost some spin, so no visit lasts longer than a minute.
+  claim @top.spin_energy + @ticks * least_wear <= full_energy
+  claim 0 <= @ticks <= 60 * ticks_per_second
+  claim @top.spin == @launch.spin
+
+pub fn Visit.new(launch: Launch) -> Visit {
+  claim not result.is_over() and result.fallen.is_empty() and not result.woke_chinchilla
+
+  Visit { launch, top: launch.top() }
+}
+
+pub fn Visit.is_over(self) -> Bool { not @top.is_upright() }
+
+pub fn Visit.points(self) -> Int {
+  @fallen.sum() - (if @woke_chinchilla { waking_penalty } else { 0 })
+}
+
+// The angle between the top's axis and the upright.
+pub fn Visit.tilt(self) -> F64 { (F64(@top.lean()) / 1000.0).atan() }
+
+// `position` is under the middle of the rim, so the tip is off to the side that it leans away from.
+pub fn Visit.tip_position(self) -> Vector {
+  @position - from_angle(@wobble) * (F64(rim_height) * @tilt().sin())
+}
+
+// Plays one tick. `clock` is the game's own count of them, by which falls are dated.
+pub fn Visit.step(
+  edit self,
+  plan: Plan,
+  walls: [Wall],
+  edit rack: Rack,
+  clock: Int,
+) -> List<Event> {
+  require not @is_over()
+  claim @ticks == old @ticks + 1 and @top.energy() < old @top.energy()
+  claim rack.follows(old rack)
+  claim @fallen.sum() - (old @fallen).sum() == rack.points - old rack.points
+
+  var events = List<Event>()
+  @top.walk(@wanted_velocity())
+  @ticks += 1
+  @position += @top.velocity.vector() * tick_seconds
+  @wobble += F64(@top.spin.sign) * @wobble_rate() * tick_seconds
+  @swerve *= 1.0 - 1.6 * tick_seconds
+
+  rack.skid(walls)
+  for index in 0..rack.pins.size { @meet_pin(index, edit rack, clock, edit events) }
+  @listen_at(plan.basket, rack, edit events)
+  @brush_walls(walls, edit events)
+  @leave_trail(plan)
+  if @is_over() { events.push(:rim_down) }
+  events
+}
+
+// In radians a second. As with a real top, the wobble quickens as the spin slows.
+fn Visit.wobble_rate(self) -> F64 { 5.0 + 5.0 * @tilt() }
+
+// The tip rolls a little on the floor, which keeps the top ambling along a curve that bends the way
+// it spins. A kick tightens the curve for a moment. That brings the top back to the wall, so that
+// it crawls along it, and swings it round a doorpost into the next room.
+fn Visit.wanted_velocity(self) -> Velocity {
+  velocity = @top.velocity.vector()
+  speed = velocity.length()
+  amble = velocity.direction() * ((220.0 * @top.spin_rate() - speed) * 0.5)
+  curve = velocity.turned_right() * (F64(@top.spin.sign) * (speed / 900.0 + @swerve))
+  sway = from_angle(@wobble) * (-34.0 * @tilt() * @wobble_rate() * @wobble_rate())
+  Velocity.from_vector(velocity + (amble + curve + sway) * tick_seconds)
+}
+
+// A pin is knocked by the top or by another pin. The top sweeps aside one that's already down.
+fn Visit.meet_pin(edit self, index: Int, edit rack: Rack, clock: Int, edit events: List<Event>) {
+  pin = rack.pins[index]
+  (spot, away) = (pin.spot, pin.position() - @position)
+  is_touching = away.length() < F64(rim_radius) + pin.radius()
+  push = if is_touching { @shove(away.direction()) } else { rack.crash_at(index) else return }
+  if not rack.knock(index, push, clock) { return }
+
+  @fallen.push(spot.value)
+  events.push(:pin_fell(spot.position, spot.value))
+  if is_touching { @top.glance(Normal.facing(away * -1.0)) }
+}
+
+fn Visit.shove(self, direction: Vector) -> Vector {
+  direction * (40.0 + 1.05 * max(@top.velocity.vector().dot(direction), 0.0))
+}
+
+// The chinchilla wakes if the top or a skidding pin bumps her basket.
+fn Visit.listen_at(edit self, basket: Vector, rack: Rack, edit events: List<Event>) {
+  is_bumped = @position.distance_to(basket) < basket_radius + F64(rim_radius)
+    or rack.pins.any(pin => pin.crashes_into(basket, basket_radius))
+
+  if is_bumped and not @woke_chinchilla {
+    @woke_chinchilla = true
+    events.push(:chinchilla_woke)
+  }
+}
+
+// In a corner, the top can meet two walls in one tick.
+fn Visit.brush_walls(edit self, walls: [Wall], edit events: List<Event>) {
+  for _ in 0..2 {
+    contact = find_contact(walls, @position, F64(rim_radius)) else return
+    @position = contact.point + contact.outward * F64(rim_radius)
+    normal = Normal.facing(contact.outward)
+    if @top.is_upright() and @top.velocity.approach(normal) > 0 {
+      kick = @top.brush_wall(normal) * @top.spin.sign
+
+      // The wobble makes no two kicks quite alike, which keeps a top from circling a room for ever.
+      @swerve = @top.tip.swerve * (1.0 + 0.4 * @wobble.sin())
+      events.push(:kick(contact.point, contact.outward.turned_right() * F64(kick)))
+    }
+  }
+}
+
+fn Visit.leave_trail(edit self, plan: Plan) {
+  if @ticks % 2 == 0 or @is_over() { @trail.push(@tip_position()) }
+  room = plan.room_at(@position) else return
+  if not @rooms.has(room.name) { @rooms.push(room.name) }
+}

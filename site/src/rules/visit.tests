@@ -1,0 +1,93 @@
+import ./house { Room, Spot, depth, width }
+import ./top { Spin }
+import ./vector { at }
+
+const far_corner = at(60.0, 60.0)
+
+// One room that fills the board.
+fn barn(spots: List<Spot>, basket: Vector = far_corner) -> Plan {
+  room = Room { name: "Barn", left: 0.0, back: 0.0, right: width, front: depth, flooring: :oak }
+  Plan { rooms: [room], doors: [], furniture: [], spots, basket }
+}
+
+fn play(plan: Plan, launch: Launch, ticks: Int) -> (Visit, List<Event>) {
+  walls = plan.obstacles()
+  var visit = Visit(launch), rack = Rack(plan.spots), events = List<Event>()
+  while visit.ticks < ticks and not visit.is_over() {
+    events.append(visit.step(plan, walls, edit rack, visit.ticks))
+  }
+
+  (visit, events)
+}
+
+const straight_ahead = Launch { tip: :needle, aim: 0, throw: 8 }
+
+test "a pin in the top's way falls and counts, and one beside it doesn't" {
+  plan = barn([
+    Spot { position: at(400.0, 540.0), value: -10 },
+    Spot { position: at(340.0, 540.0), value: 25 },
+  ])
+
+  (visit, events) = play(plan, straight_ahead, 100)
+  expect visit.fallen == [-10] and visit.points() == -10
+  expect events == [:pin_fell(at(400.0, 540.0), -10)]
+}
+
+test "a skidding pin knocks down another before the top gets there" {
+  plan = barn([
+    Spot { position: at(400.0, 590.0), value: 5 },
+    Spot { position: at(398.0, 500.0), value: 50 },
+  ])
+
+  (visit, _) = play(plan, straight_ahead, 30)
+  expect visit.fallen == [5, 50]
+  expect visit.position.y > 500.0 + 29.0
+}
+
+test "bumping the basket wakes the chinchilla, which costs 50 just once in a visit" {
+  (visit, events) = play(barn([], basket: at(400.0, 520.0)), Launch { tip: :cork }, 7200)
+  expect events.count(
+    event => event is :kick(point, _) and point.distance_to(at(400.0, 520.0)) < 41.0
+  ) > 1
+  expect events.count(event => event == :chinchilla_woke) == 1
+  expect visit.points() == -50
+}
+
+test "a near miss leaves her asleep" {
+  (visit, _) = play(barn([], basket: at(335.0, 560.0)), straight_ahead, 100)
+  expect not visit.woke_chinchilla
+}
+
+test "a pin that skids into the basket wakes her too" {
+  plan = barn([Spot { position: at(400.0, 590.0), value: 5 }], basket: at(400.0, 460.0))
+  (visit, _) = play(plan, straight_ahead, 35)
+  expect visit.position.y > 460.0 + 60.0
+  expect visit.points() == -45
+}
+
+test "a cork top crawls along a wall, keeping it on the side that it spins toward" {
+  (spin, aim, way) = each((Spin.clockwise, 85, 1.0), (Spin.counterclockwise, -85, -1.0))
+
+  // The basket is out of its way, and it stops short of the far corner.
+  (_, events) = play(barn([], basket: at(400.0, 100.0)), Launch { tip: :cork, spin, aim }, 340)
+  side = 400.0 + way * 394.0
+  touches = events.filter_map(event => match event {
+    :kick(point, _) if point.x == side => some(point.y)
+    else => none
+  })
+
+  expect touches.size >= 3 and touches == touches.sorted().reversed()
+}
+
+test "the trail runs unbroken from the doorstep to where the tip stops" {
+  (visit, events) = play(barn([]), Launch {}, 7200)
+  expect visit.trail.first() == doorstep and visit.trail.last() == visit.tip_position()
+  expect every i in 1..visit.trail.size { visit.trail[i].distance_to(visit.trail[i - 1]) < 15.0 }
+  expect events.last() == :rim_down and events.count(event => event == :rim_down) == 1
+}
+
+test "at the angle where the turn ends, the rim is just on the floor" {
+  (visit, _) = play(barn([]), Launch {}, 7200)
+  clearance = F64(rim_height) * visit.tilt().cos() - F64(rim_radius) * visit.tilt().sin()
+  expect clearance.abs() < 1e-9
+}

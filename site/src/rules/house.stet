@@ -73,6 +73,10 @@ fn Plan.cut_doorways(self, wall: Wall) -> List<Wall> {
   pieces
 }
 
+pub fn Plan.is_doorpost(self, point: Vector) -> Bool {
+  @doors.any(door => door.distance_to(point).is_near(door_width / 2.0, 0.01))
+}
+
 // All that a top can brush against: the walls, the furniture and the chinchilla's basket.
 pub fn Plan.obstacles(self) -> List<Wall> {
   @walls()

@@ -1,0 +1,97 @@
+// The floors of the rooms. The same seed is used each time, so a floor always has the same grain.
+import browser
+import random { Rng }
+import ../rules/house { Plan, Room, Wall, doorstep }
+import ../rules/vector { at }
+import ./pen { Pen, box, line, on_floor, oval, serif }
+
+pub fn paint_floors(pen: Pen, plan: Plan) {
+  var rng = random.new(1)
+  on_floor(pen, () => {
+    for room in plan.rooms { paint_room(pen, room, edit rng) }
+    for wall in plan.walls() { paint_shade(pen, wall) }
+    paint_doormat(pen)
+  })
+}
+
+fn paint_room(pen: Pen, room: Room, edit rng: Rng) {
+  pen.save()
+  pen.begin_path()
+  pen.rect(room.left, room.back, room.right - room.left, room.front - room.back)
+  pen.clip()
+  box(pen, "#24140a", room.left, room.back, room.right - room.left, room.front - room.back)
+  match room.flooring {
+    :oak => paint_boards(pen, room, "32 62%", 36.0, edit rng)
+    :walnut => paint_boards(pen, room, "22 46%", 25.0, edit rng)
+    :cherry => paint_boards(pen, room, "12 58%", 31.0, edit rng)
+    :tiles => paint_tiles(pen, room, ["168 42%", "42 48%"], 29.0, 34.0, edit rng)
+    :slate => paint_tiles(pen, room, ["212 26%", "220 20%"], 28.0, 54.0, edit rng)
+  }
+
+  pen.restore()
+}
+
+// A tint is a hue and a saturation, as CSS writes them.
+fn varied(tint: Str, lightness: F64, edit rng: Rng) -> Text {
+  "hsl({tint} {lightness + rng.float() * 7.0 - 3.5}%)"
+}
+
+const board_width = 24.0
+
+fn paint_boards(pen: Pen, room: Room, tint: Str, lightness: F64, edit rng: Rng) {
+  var y = room.back
+  while y < room.front {
+    var x = room.left - rng.float() * 120.0
+    while x < room.right {
+      length = 110.0 + rng.float() * 90.0
+      box(pen, varied(tint, lightness, edit rng), x, y, length - 0.8, board_width - 0.8)
+      for _ in 0..4 {
+        (along, across) = (rng.float() * length / 2.0, rng.float() * board_width)
+        box(pen, "rgb(30 12 0 / 0.16)", x + along, y + across, length / 2.0, 0.7)
+      }
+
+      x += length
+    }
+
+    y += board_width
+  }
+}
+
+fn paint_tiles(pen: Pen, room: Room, tints: [Str], lightness: F64, size: F64, edit rng: Rng) {
+  for row in 0..((room.front - room.back) / size).ceil().to_int_clamped() {
+    for column in 0..((room.right - room.left) / size).ceil().to_int_clamped() {
+      color = varied(tints[(row + column) % tints.size], lightness, edit rng)
+      (x, y) = (room.left + F64(column) * size, room.back + F64(row) * size)
+      box(pen, color, x, y, size - 0.9, size - 0.9)
+    }
+  }
+}
+
+// The light comes from the back left, so each wall darkens the floor in front and to the right.
+fn paint_shade(pen: Pen, wall: Wall) {
+  for step in 1..=5 {
+    offset = at(1.6, 1.2) * F64(step)
+    line(pen, "rgb(15 6 0 / 0.09)", 10.0 + 4.0 * F64(step), [wall.from + offset, wall.to + offset])
+  }
+}
+
+fn paint_doormat(pen: Pen) {
+  oval(pen, "#c79a4a", doorstep, 31.0, 31.0)
+  oval(pen, "#6d2320", doorstep, 28.0, 28.0)
+  oval(pen, "#c79a4a", doorstep, 19.0, 19.0)
+  oval(pen, "#6d2320", doorstep, 17.5, 17.5)
+}
+
+// Each name is lettered along the front of its room, on the left where there's space.
+pub fn paint_room_names(pen: Pen, plan: Plan) {
+  on_floor(pen, () => {
+    pen.font = "italic 19px {serif}"
+    pen.text_align = :left
+    pen.fill_style = "rgb(255 246 224 / 0.75)"
+    for room in plan.rooms {
+      corner = at(room.left + 18.0, room.front - 42.0)
+      is_taken = plan.furniture.any(piece => piece.position.distance_to(corner) < 40.0)
+      pen.fill_text(room.name, corner.x + (if is_taken { 42.0 } else { 0.0 }), corner.y)
+    }
+  })
+}

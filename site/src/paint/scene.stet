@@ -1,0 +1,47 @@
+// Puts the whole picture together.
+import browser
+import ../rules/game { Game }
+import ../rules/house { Furniture, Wall }
+import ../rules/vector { Vector }
+import ./camera { picture_height, picture_width }
+import ./furniture { paint_furniture }
+import ./pen { Pen, show_layer }
+import ./walls { paint_doorpost, paint_wall }
+
+// Something that stands on the floor, and so can hide what's behind it.
+type Thing = wall(Wall) | doorpost(Vector) | furniture(Furniture)
+
+pub fn paint_scene(pen: Pen, ground: Pen, game: Game) {
+  pen.clear_rect(0, 0, picture_width, picture_height)
+  show_layer(pen, ground)
+  for thing in things_in(game).sorted_by(thing => thing.depth()) {
+    match thing {
+      :wall(wall) => paint_wall(pen, game.plan, wall)
+      :doorpost(position) => paint_doorpost(pen, position)
+      :furniture(piece) => paint_furniture(pen, piece)
+    }
+  }
+}
+
+fn things_in(game: Game) -> List<Thing> {
+  var things = List<Thing>()
+  for wall in game.plan.walls() {
+    things.push(:wall(wall))
+    for end in [wall.from, wall.to] {
+      if game.plan.is_doorpost(end) { things.push(:doorpost(end)) }
+    }
+  }
+
+  for piece in game.plan.furniture { things.push(:furniture(piece)) }
+  things
+}
+
+// Things are painted from the back to the front. A side wall comes just after the wall that it
+// starts from, and a doorpost just after its own wall.
+fn Thing.depth(self) -> F64 {
+  match self {
+    :wall(wall) => wall.from.y + (if wall.from.y == wall.to.y { 0.0 } else { 0.1 })
+    :doorpost(position) => position.y + 0.2
+    :furniture(piece) => piece.position.y
+  }
+}

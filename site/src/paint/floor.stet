@@ -2,7 +2,7 @@
 import browser
 import random { Rng }
 import ../rules/house { Plan, Room, Wall, doorstep }
-import ../rules/vector { at }
+import ../rules/vector { Vector, at }
 import ./pen { Pen, box, line, on_floor, oval, serif }
 
 pub fn paint_floors(pen: Pen, plan: Plan) {
@@ -82,16 +82,33 @@ fn paint_doormat(pen: Pen) {
   oval(pen, "#6d2320", doorstep, 17.5, 17.5)
 }
 
-// Each name is lettered along the front of its room, on the left where there's space.
 pub fn paint_room_names(pen: Pen, plan: Plan) {
   on_floor(pen, () => {
     pen.font = "italic 19px {serif}"
-    pen.text_align = :left
-    pen.fill_style = "rgb(255 246 224 / 0.75)"
+    pen.fill_style = "rgb(255 248 230 / 0.85)"
     for room in plan.rooms {
-      corner = at(room.left + 18.0, room.front - 42.0)
-      is_taken = plan.furniture.any(piece => piece.position.distance_to(corner) < 40.0)
-      pen.fill_text(room.name, corner.x + (if is_taken { 42.0 } else { 0.0 }), corner.y)
+      place = place_for_name(plan, room, pen.measure_text(room.name).width / 2.0)
+      pen.fill_text(room.name, place.x, place.y)
     }
   })
+}
+
+// The first place along the room's front or back that nothing is standing near.
+fn place_for_name(plan: Plan, room: Room, half_width: F64) -> Vector {
+  clutter = plan.spots.map(spot => spot.position + at(0.0, 8.0))
+    + plan.furniture.map(piece => piece.position)
+    + [plan.basket, doorstep]
+
+  (left, right) = (room.left + 18.0 + half_width, room.right - 18.0 - half_width)
+  for y in [room.front - 42.0, room.back + 28.0] {
+    for x in [left, right, (left + right) / 2.0, left + 50.0] {
+      is_clear = clutter.all(thing => {
+        (thing.x - x).abs() > half_width + 24.0 or (thing.y - y).abs() > 38.0
+      })
+
+      if is_clear { return at(x, y) }
+    }
+  }
+
+  at(left, room.front - 42.0)
 }

@@ -2,23 +2,32 @@
 import browser
 import ../rules/game { Game }
 import ../rules/house { Furniture, Wall }
+import ../rules/motion { tick_seconds }
+import ../rules/pins { Pin }
 import ../rules/vector { Vector }
 import ./camera { picture_height, picture_width }
+import ./chinchilla { Mood, paint_chinchilla }
 import ./furniture { paint_furniture }
 import ./pen { Pen, show_layer }
+import ./skittles { paint_pin, paint_spot }
 import ./walls { paint_doorpost, paint_wall }
 
 // Something that stands on the floor, and so can hide what's behind it.
-type Thing = wall(Wall) | doorpost(Vector) | furniture(Furniture)
+type Thing = wall(Wall) | doorpost(Vector) | furniture(Furniture) | pin(Pin) | chinchilla(Vector)
 
 pub fn paint_scene(pen: Pen, ground: Pen, game: Game) {
   pen.clear_rect(0, 0, picture_width, picture_height)
   show_layer(pen, ground)
+  for pin in game.rack.pins { paint_spot(pen, pin) }
+
+  seconds = F64(game.clock) * tick_seconds
   for thing in things_in(game).sorted_by(thing => thing.depth()) {
     match thing {
       :wall(wall) => paint_wall(pen, game.plan, wall)
       :doorpost(position) => paint_doorpost(pen, position)
       :furniture(piece) => paint_furniture(pen, piece)
+      :pin(pin) => paint_pin(pen, pin, game.clock)
+      :chinchilla(basket) => paint_chinchilla(pen, basket, mood_in(game), seconds)
     }
   }
 }
@@ -33,7 +42,17 @@ fn things_in(game: Game) -> List<Thing> {
   }
 
   for piece in game.plan.furniture { things.push(:furniture(piece)) }
+  for pin in game.rack.pins { things.push(:pin(pin)) }
+  things.push(:chinchilla(game.plan.basket))
   things
+}
+
+// She opens one eye when a top comes close, but that costs nothing.
+fn mood_in(game: Game) -> Mood {
+  if game.is_chinchilla_awake() { return :awake }
+  visit = game.visits.last() else return :asleep
+  is_near = visit.position.distance_to(game.plan.basket) < 130.0
+  if is_near and not visit.is_over() { :stirring } else { :asleep }
 }
 
 // Things are painted from the back to the front. A side wall comes just after the wall that it
@@ -43,5 +62,7 @@ fn Thing.depth(self) -> F64 {
     :wall(wall) => wall.from.y + (if wall.from.y == wall.to.y { 0.0 } else { 0.1 })
     :doorpost(position) => position.y + 0.2
     :furniture(piece) => piece.position.y
+    :pin(pin) => pin.position().y
+    :chinchilla(basket) => basket.y
   }
 }

@@ -2,4 +2,36 @@
 
 @palette { color: #e0a93f; gray: warm }
 
-canvas { width: 840px }
+:root {
+  --brass: #e9b953;
+  --font-heading: "Iowan Old Style", "Palatino Linotype", Palatino, Georgia, serif;
+}
+
+/* The house stands on a baize table, under a lamp. */
+body { background: radial-gradient(90% 100% at 38% 45%, #24463b, #0d1b18) fixed #0d1b18 }
+
+main {
+  /* The picture is as large as the window lets it be, beside the panel. */
+  --board-width: min(100vw - 25rem, (100dvh - 1.5rem) * 840 / 664);
+
+  display: grid;
+  grid-template: "board header" auto "board panel" 1fr / var(--board-width) 21.5rem;
+  gap: 0.75rem 1rem;
+  justify-content: center;
+  min-height: 100dvh;
+  padding: 0.75rem;
+  background: none;
+}
+
+main > header { grid-area: header }
+h1 { color: var(--brass); font-size: 1.6rem; font-style: italic }
+
+.board { grid-area: board; align-self: start; position: sticky; top: 0.75rem }
+.board canvas { display: block; width: 100%; aspect-ratio: 840 / 664 }
+
+.panel { grid-area: panel; display: flex; flex-direction: column; gap: 0.75rem }
+
+@media (max-width: 700px), (orientation: portrait) {
+  main { grid-template: "header" auto "board" auto "panel" 1fr / minmax(0, 1fr) }
+  .board { position: static; margin-inline: -0.75rem }
+}

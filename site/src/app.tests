@@ -1,18 +1,46 @@
-import test_tabs { css, open_tab }
+import test_tabs { BrowserTab, becomes_true, css, wait }
+import ./helpers { color_at, open_game }
 
 with test_tabs
 
 test "the house is drawn with a wall between two rooms, and a gap for their doorway" {
-  tab = open_tab("/")
-  wall = tab.color_at(css("canvas"), 280.0, 560.0)
-  doorway = tab.color_at(css("canvas"), 280.0, 478.0)
+  tab = open_game()
+  wall = color_at(tab, 280.0, 560.0)
+  doorway = color_at(tab, 280.0, 478.0)
   expect (wall.r, wall.g, wall.b) == (236, 211, 162) and doorway.r < 200
 }
 
 test "the best pin is gold, and a penalty pin is black" {
-  tab = open_tab("/")
-  gold = tab.color_at(css("canvas"), 420.0, 136.0)
-  black = tab.color_at(css("canvas"), 150.0, 191.0)
+  tab = open_game()
+  gold = color_at(tab, 420.0, 136.0)
+  black = color_at(tab, 150.0, 191.0)
   expect gold.r > 220 and gold.g > 180 and gold.b < 130
   expect max(black.r, black.b) < 90
+}
+
+fn is_top_on_doorstep(tab: BrowserTab) -> Bool {
+  knob = color_at(tab, 420.0, 560.0)
+  knob.r > 200 and knob.g < 90
+}
+
+test "a launch sends the top off, and locks the controls until its rim is down" {
+  tab = open_game()
+  expect is_top_on_doorstep(tab)
+  tab.click("Launch")
+  wait(1s)
+  expect not is_top_on_doorstep(tab)
+  expect ["Launch", "Cork", "Clockwise", "Aim", "Throw"].all(control => tab.is_disabled(control))
+  expect becomes_true(60s, () => tab.is_enabled("Launch"))
+  expect is_top_on_doorstep(tab) and tab.is_enabled("Cork")
+}
+
+test "the controls say what has been chosen" {
+  tab = open_game()
+  tab.click("Cork")
+  tab.click("Counterclockwise")
+  tab.type("Aim", "-42")
+  tab.type("Throw", "9")
+  expect tab.texts(css(".launcher [aria-pressed=true]")) == ["Cork", "Counterclockwise"]
+  expect tab.texts(css(".reading")) == ["42° left", "9 of 10"]
+  expect tab.is_visible("Curves left, and follows a wall on its left.")
 }

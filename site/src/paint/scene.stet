@@ -2,6 +2,7 @@
 import browser
 import ../rules/game { Game }
 import ../rules/house { Furniture, Wall }
+import ../rules/launch { Launch }
 import ../rules/motion { tick_seconds }
 import ../rules/pins { Pin }
 import ../rules/vector { Vector }
@@ -10,29 +11,37 @@ import ./chinchilla { Mood, paint_chinchilla }
 import ./furniture { paint_furniture }
 import ./pen { Pen, show_layer }
 import ./skittles { paint_pin, paint_spot }
+import ./spinner { Pose, paint_top }
 import ./walls { paint_doorpost, paint_wall }
 
 // Something that stands on the floor, and so can hide what's behind it.
-type Thing = wall(Wall) | doorpost(Vector) | furniture(Furniture) | pin(Pin) | chinchilla(Vector)
+type Thing =
+  | wall(Wall)
+  | doorpost(Vector)
+  | furniture(Furniture)
+  | pin(Pin)
+  | chinchilla(Vector)
+  | top(Pose)
 
-pub fn paint_scene(pen: Pen, ground: Pen, game: Game) {
+pub fn paint_scene(pen: Pen, ground: Pen, game: Game, launch: Launch) {
   pen.clear_rect(0, 0, picture_width, picture_height)
   show_layer(pen, ground)
   for pin in game.rack.pins { paint_spot(pen, pin) }
 
   seconds = F64(game.clock) * tick_seconds
-  for thing in things_in(game).sorted_by(thing => thing.depth()) {
+  for thing in things_in(game, launch).sorted_by(thing => thing.depth()) {
     match thing {
       :wall(wall) => paint_wall(pen, game.plan, wall)
       :doorpost(position) => paint_doorpost(pen, position)
       :furniture(piece) => paint_furniture(pen, piece)
       :pin(pin) => paint_pin(pen, pin, game.clock)
       :chinchilla(basket) => paint_chinchilla(pen, basket, mood_in(game), seconds)
+      :top(pose) => paint_top(pen, pose)
     }
   }
 }
 
-fn things_in(game: Game) -> List<Thing> {
+fn things_in(game: Game, launch: Launch) -> List<Thing> {
   var things = List<Thing>()
   for wall in game.plan.walls() {
     things.push(:wall(wall))
@@ -44,6 +53,8 @@ fn things_in(game: Game) -> List<Thing> {
   for piece in game.plan.furniture { things.push(:furniture(piece)) }
   for pin in game.rack.pins { things.push(:pin(pin)) }
   things.push(:chinchilla(game.plan.basket))
+  if game.visits.last() is some(visit) { things.push(:top(Pose.during(visit, game.clock))) }
+  if game.phase() == :aiming { things.push(:top(Pose.ready(launch, game.clock))) }
   things
 }
 
@@ -64,5 +75,6 @@ fn Thing.depth(self) -> F64 {
     :furniture(piece) => piece.position.y
     :pin(pin) => pin.position().y
     :chinchilla(basket) => basket.y
+    :top(pose) => pose.center.y
   }
 }

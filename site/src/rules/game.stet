@@ -36,7 +36,7 @@ pub fn Game.phase(self) -> Phase {
 
 pub fn Game.score(self) -> Int { @visits.sum(visit => visit.points()) }
 
-// She dozes off again between visits, but stays up once the last has woken her.
+// Once she's woken, she stays up until the next launch.
 pub fn Game.is_chinchilla_awake(self) -> Bool { @visits.last()?.woke_chinchilla else false }
 
 pub fn Game.launch(edit self, launch: Launch) {

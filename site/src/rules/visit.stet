@@ -25,7 +25,10 @@ pub type Visit {
 
   // How sharply the latest kick is still turning the top, in radians a second.
   swerve: F64 = 0.0,
+
+  // How many ticks it has lasted, and what the game's clock said at the latest of them.
   pub readonly ticks: Int = 0,
+  pub readonly last_tick: Int = 0,
 
   // Where the tip has been, and the names of the rooms in the order that it first came to them.
   pub readonly trail: List<Vector> = [doorstep],
@@ -76,6 +79,7 @@ pub fn Visit.step(
   var events = List<Event>()
   @top.walk(@wanted_velocity())
   @ticks += 1
+  @last_tick = clock
   @position += @top.velocity.vector() * tick_seconds
   @wobble += F64(@top.spin.sign) * @wobble_rate() * tick_seconds
   @swerve *= 1.0 - 1.6 * tick_seconds

@@ -1,0 +1,31 @@
+// The game that's being played, and the launch that the player is getting ready.
+import ./rules/game { Game }
+import ./rules/launch { Aim, Launch, Throw }
+import ./rules/motion { tick_seconds }
+import ./rules/top { Spin, Tip }
+
+pub var game = Game(:cottage)
+pub var launch = Launch { aim: 30 }
+
+pub live phase = @game.phase()
+
+// Time that has passed, but doesn't yet add up to a tick.
+var spare_seconds = 0.0
+
+// The game always moves in whole ticks, so a launch takes the same path at any frame rate.
+pub fn pass_time(seconds: F64) {
+  @spare_seconds += seconds
+  while @spare_seconds >= tick_seconds {
+    @spare_seconds -= tick_seconds
+    _ = @game.step()
+  }
+}
+
+pub fn choose_tip(tip: Tip) { @launch.tip = tip }
+pub fn choose_spin(spin: Spin) { @launch.spin = spin }
+pub fn choose_aim(aim: Aim) { @launch.aim = aim }
+pub fn choose_throw(throw: Throw) { @launch.throw = throw }
+
+pub fn let_go() { @game.launch(@launch) }
+
+pub fn start_over() { @game = Game(@game.house) }

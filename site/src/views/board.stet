@@ -1,0 +1,27 @@
+// The canvas, and the loop that keeps it up to date.
+import browser
+import ../paint/floor { paint_floors, paint_room_names }
+import ../paint/pen { new_layer, pen_for }
+import ../paint/scene { paint_scene }
+import ../play
+
+// A hidden tab gets no frames, and the top should still be there when the player comes back.
+const longest_frame_ms = 250.0
+
+fn animate(canvas: HTMLCanvasElement) {
+  pen = pen_for(canvas) else return
+  ground = new_layer()
+  paint_floors(ground, play.game.plan)
+  paint_room_names(ground, play.game.plan)
+  var last_frame = await Window.next_frame()
+  loop {
+    paint_scene(pen, ground, play.game, play.launch)
+    now = await Window.next_frame()
+    play.pass_time(min(now - last_frame, longest_frame_ms) / 1000.0)
+    last_frame = now
+  }
+}
+
+pub view Board() {
+  <canvas role="img" aria-label="The house" on.mount={await animate(element)}></canvas>
+}

@@ -1,0 +1,22 @@
+.launcher, fieldset { display: grid; gap: 0.7rem }
+fieldset { min-width: 0; margin: 0; padding: 0; border: 0 }
+
+.choice { display: flex; flex-wrap: wrap; gap: 0.3rem 0.4rem }
+.choice button { flex: 1 1 auto; height: auto; min-height: 2.5rem; padding: 0.25rem 0.5rem }
+.choice button[aria-pressed="true"] {
+  border-color: var(--brass);
+  background: color-mix(in srgb, var(--brass) 20%, transparent);
+  color: var(--foreground);
+}
+.choice small { flex-basis: 100%; color: var(--muted-foreground); line-height: 1.3 }
+.choice svg[viewBox="0 0 32 36"] { width: 1.7rem; height: 1.9rem }
+
+.tip-needle { --tip: #2f8fe0 }
+.tip-bead { --tip: #ea3d31 }
+.tip-cork { --tip: #23a862 }
+
+.slider { grid-template-columns: 3rem 1fr 6.4rem; align-items: center; gap: 0.5rem }
+.slider input { min-width: 0; width: 100% }
+.reading { color: var(--muted-foreground); font-variant-numeric: tabular-nums; text-align: right }
+
+.primary { height: 2.9rem; font: 700 1.2rem var(--font-heading) }

@@ -1,0 +1,88 @@
+// The controls for the next launch.
+import icons { Icon }
+import ../play
+import ../rules/launch { hardest_throw, widest_aim }
+import ../rules/top { Spin, Tip }
+import ../words
+
+pub view Launcher() {
+  <section class="launcher" aria-label="The next launch">
+    <fieldset disabled={play.phase != :aiming}>
+      <TipChoice/>
+      <SpinChoice/>
+      <Sliders/>
+    </fieldset>
+    <button class="primary" disabled={play.phase != :aiming} on.click={play.let_go()}>
+      "Launch"
+    </button>
+  </section>
+}
+
+view TipChoice() {
+  <div class="choice" role="group" aria-label="Tip">
+    for tip in Tip.all {
+      <button
+        class="tip-{tip.name}"
+        aria-pressed={tip == play.launch.tip}
+        on.click={play.choose_tip(tip)}
+      >
+        <TipPicture tip={tip}/>
+        {words.tip_name(tip)}
+      </button>
+    }
+    <small>{words.tip_habits(play.launch.tip)}</small>
+  </div>
+}
+
+view TipPicture(tip: Tip) {
+  <svg viewBox="0 0 32 36" aria-hidden="true">
+    <path d="M16 2v9" stroke="#f3dcae" stroke-width="3" stroke-linecap="round"/>
+    match tip {
+      :needle => <path d="M14 24h4l-2 12z" fill="#dfe6ee"/>
+      :bead => <circle cx="16" cy="29" r="4" fill="#bfeaf2"/>
+      :cork => <path d="M11 23h10l-1.5 10h-7z" fill="#e0b98a"/>
+    }
+    <path d="M2 16q10 3 12 10h4q2-7 12-10z" fill="#b9853d"/>
+    <rect x="1" y="10" width="30" height="7" rx="3" fill="var(--tip)"/>
+  </svg>
+}
+
+view SpinChoice() {
+  <div class="choice" role="group" aria-label="Spin">
+    for spin in Spin.all {
+      <button aria-pressed={spin == play.launch.spin} on.click={play.choose_spin(spin)}>
+        <Icon name={if spin == :clockwise { icons.rotate_cw } else { icons.rotate_ccw }}/>
+        {words.spin_name(spin)}
+      </button>
+    }
+    <small>{words.spin_habits(play.launch.spin)}</small>
+  </div>
+}
+
+view Sliders() {
+  <label class="slider">
+    <span>"Aim"</span>
+    <input
+      type="range"
+      aria-label="Aim"
+      aria-valuetext={words.aim(play.launch.aim)}
+      min={-widest_aim}
+      max={widest_aim}
+      value={play.launch.aim}
+      on.input={play.choose_aim(value)}
+    />
+    <span class="reading">{words.aim(play.launch.aim)}</span>
+  </label>
+  <label class="slider">
+    <span>"Throw"</span>
+    <input
+      type="range"
+      aria-label="Throw"
+      min="1"
+      max={hardest_throw}
+      value={play.launch.throw}
+      on.input={play.choose_throw(value)}
+    />
+    <span class="reading">"{play.launch.throw} of {hardest_throw}"</span>
+  </label>
+}

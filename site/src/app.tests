@@ -1,5 +1,8 @@
 import test_tabs { BrowserTab, becomes_true, css, wait }
-import ./helpers { color_at, open_game }
+import ./helpers { brightness_at, choose, color_at, open_game, played }
+import ./paint/camera { project }
+import ./rules/launch { Launch }
+import ./rules/vector { at }
 
 with test_tabs
 
@@ -43,4 +46,20 @@ test "the controls say what has been chosen" {
   expect tab.texts(css(".launcher [aria-pressed=true]")) == ["Cork", "Counterclockwise"]
   expect tab.texts(css(".reading")) == ["42° left", "9 of 10"]
   expect tab.is_visible("Curves left, and follows a wall on its left.")
+}
+
+test "the dust is swept where the tip went, and left alone elsewhere" {
+  launch = Launch { tip: :cork, aim: 0, throw: 10 }
+  trail = played(:cottage, [launch]).visits[0].trail
+  swept = [trail[8], trail[14], trail[20]].map(point => project(point))
+  untouched = at(370.0, 560.0)
+  expect trail.all(point => project(point).distance_to(untouched) > 8.0)
+
+  tab = open_game()
+  choose(tab, launch)
+  dust = brightness_at(tab, untouched)
+  tab.click("Launch")
+  wait(3s)
+  expect swept.all(place => brightness_at(tab, place) < dust - 100)
+  expect brightness_at(tab, untouched) == dust
 }

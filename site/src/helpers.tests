@@ -1,4 +1,9 @@
 import test_tabs { BrowserTab, TestColor, css, open_tab, wait }
+import ./rules/game { Game }
+import ./rules/houses { House }
+import ./rules/launch { Launch }
+import ./rules/vector { Vector }
+import ./words
 
 // Few frames make a long visit cheap to test.
 pub fn open_game() -> BrowserTab {
@@ -12,4 +17,28 @@ pub fn open_game() -> BrowserTab {
 pub fn color_at(tab: BrowserTab, x: F64, y: F64) -> TestColor {
   scale = tab.bounding_box(css("canvas")).width / 840.0
   tab.color_at(css("canvas"), x * scale, y * scale)
+}
+
+pub fn brightness_at(tab: BrowserTab, place: Vector) -> Int {
+  color = color_at(tab, place.x, place.y)
+  color.r + color.g + color.b
+}
+
+// Sets every control, as a player would.
+pub fn choose(tab: BrowserTab, launch: Launch) {
+  tab.click(words.tip_name(launch.tip))
+  tab.click(words.spin_name(launch.spin))
+  tab.type("Aim", "{launch.aim}")
+  tab.type("Throw", "{launch.throw}")
+}
+
+// The game that the rules give for these launches, with no page involved.
+pub fn played(house: House, launches: [Launch]) -> Game {
+  var game = Game(house)
+  for launch in launches {
+    game.launch(launch)
+    while game.phase() == :spinning { _ = game.step() }
+  }
+
+  game
 }

@@ -9,7 +9,7 @@ pub fn number(value: Int) -> Text {
 expect number(-20) == "−20" and number(0) == "0"
 
 pub fn aim(degrees: Int) -> Text {
-  if degrees == 0 { return "Straight ahead" }
+  if degrees == 0 { return "Straight" }
   "{degrees.abs()}° {if degrees < 0 { "left" } else { "right" }}"
 }
 
@@ -20,9 +20,9 @@ pub table tip_name(tip: Tip) -> Str {
 }
 
 pub table tip_habits(tip: Tip) -> Str {
-  :needle => "Spins longest, and bounces across rooms in nearly straight lines."
-  :bead   => "Hops from wall to wall in wide arcs, and tires at a middling pace."
-  :cork   => "Clings to the walls and finds the doorways, but soon tires."
+  :needle => "Spins longest, and bounces straight across rooms."
+  :bead   => "Hops from wall to wall in wide arcs."
+  :cork   => "Hugs walls and finds doorways, but soon tires."
 }
 
 pub table spin_name(spin: Spin) -> Str {

@@ -21,11 +21,11 @@ fn paint_room(pen: Pen, room: Room, edit rng: Rng) {
   pen.clip()
   box(pen, "#24140a", room.left, room.back, room.right - room.left, room.front - room.back)
   match room.flooring {
-    :oak => paint_boards(pen, room, "32 62%", 36.0, edit rng)
-    :walnut => paint_boards(pen, room, "22 46%", 25.0, edit rng)
-    :cherry => paint_boards(pen, room, "12 58%", 31.0, edit rng)
-    :tiles => paint_tiles(pen, room, ["168 42%", "42 48%"], 29.0, 34.0, edit rng)
-    :slate => paint_tiles(pen, room, ["212 26%", "220 20%"], 28.0, 54.0, edit rng)
+    :oak => paint_boards(pen, room, "28 72%", 29.0, edit rng)
+    :walnut => paint_boards(pen, room, "20 56%", 21.0, edit rng)
+    :cherry => paint_boards(pen, room, "8 66%", 26.0, edit rng)
+    :tiles => paint_tiles(pen, room, ["172 60%", "130 26%"], 21.0, 34.0, edit rng)
+    :slate => paint_tiles(pen, room, ["212 44%", "222 34%"], 24.0, 54.0, edit rng)
   }
 
   pen.restore()

@@ -1,7 +1,7 @@
 // The canvas, and the loop that keeps it up to date.
 import browser
-import ../paint/floor { paint_floors, paint_room_names }
-import ../paint/pen { new_layer, pen_for }
+import ../paint/ground { Ground }
+import ../paint/pen { pen_for }
 import ../paint/scene { paint_scene }
 import ../play
 
@@ -10,12 +10,11 @@ const longest_frame_ms = 250.0
 
 fn animate(canvas: HTMLCanvasElement) {
   pen = pen_for(canvas) else return
-  ground = new_layer()
-  paint_floors(ground, play.game.plan)
-  paint_room_names(ground, play.game.plan)
+  var ground = Ground(play.game)
   var last_frame = await Window.next_frame()
   loop {
-    paint_scene(pen, ground, play.game, play.launch)
+    ground.catch_up(play.game)
+    paint_scene(pen, ground.dusty, play.game, play.launch)
     now = await Window.next_frame()
     play.pass_time(min(now - last_frame, longest_frame_ms) / 1000.0)
     last_frame = now

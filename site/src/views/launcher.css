@@ -15,8 +15,9 @@ fieldset { min-width: 0; margin: 0; padding: 0; border: 0 }
 .tip-bead { --tip: #ea3d31 }
 .tip-cork { --tip: #23a862 }
 
-.slider { grid-template-columns: 3rem 1fr 6.4rem; align-items: center; gap: 0.5rem }
-.slider input { min-width: 0; width: 100% }
-.reading { color: var(--muted-foreground); font-variant-numeric: tabular-nums; text-align: right }
+.slider { display: flex; align-items: center; gap: 0.5rem }
+.slider > span:first-child { flex: 0 0 2.8rem }
+.slider input { flex: 1; min-width: 0 }
+.reading { flex: 0 0 4.2rem; white-space: nowrap; color: var(--muted-foreground); font-variant-numeric: tabular-nums; text-align: right }
 
 .primary { height: 2.9rem; font: 700 1.2rem var(--font-heading) }

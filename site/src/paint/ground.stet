@@ -1,0 +1,83 @@
+// The dusty floor. A trail is drawn by copying the clean floor back over the dust.
+import browser
+import random
+import ../rules/game { Game }
+import ../rules/house { Plan, depth, width }
+import ../rules/houses { House }
+import ../rules/vector { Vector, at }
+import ./camera { picture_height, picture_width, project, sharpness }
+import ./floor { paint_floors, paint_room_names }
+import ./pen { Pen, box, new_layer, on_floor, show_layer, trace_line }
+
+const trail_width = 5.0
+
+pub type Ground {
+  clean: Pen,
+  polish: CanvasPattern,
+  pub readonly dusty: Pen,
+
+  // What it shows so far. `traced` counts the points of the latest visit's trail.
+  house: House,
+  visits: Int = 0,
+  traced: Size = 0,
+  clock: Int = 0,
+}
+
+pub fn Ground.new(game: Game) -> Ground {
+  clean = new_layer()
+  paint_floors(clean, game.plan)
+  paint_room_names(clean, game.plan)
+  polish = clean.create_pattern(clean.canvas, "no-repeat") else panic("the floor has been painted")
+  var ground = Ground { clean, polish, dusty: new_layer(), house: game.house }
+  ground.settle_dust(game)
+  ground
+}
+
+// Adds whatever has happened since the last call. A clock that has gone back means a new game.
+pub fn Ground.catch_up(edit self, game: Game) {
+  if game.house != @house { self = Ground(game) }
+  if game.visits.size != @visits or game.clock < @clock { @settle_dust(game) }
+  @clock = game.clock
+
+  visit = game.visits.last() else return
+  if visit.trail.size > @traced {
+    @sweep(visit.trail[max(@traced - 1, 0)..], 1.0)
+    @traced = visit.trail.size
+  }
+}
+
+// Some dust has settled again on the earlier trails, so the latest stands out.
+fn Ground.settle_dust(edit self, game: Game) {
+  @dusty.clear_rect(0, 0, picture_width, picture_height)
+  show_layer(@dusty, @clean)
+  paint_dust(@dusty, game.plan)
+  for visit in game.visits[..max(game.visits.size - 1, 0)] { @sweep(visit.trail, 0.45) }
+  (@visits, @traced) = (game.visits.size, 0)
+}
+
+fn Ground.sweep(self, trail: [Vector], strength: F64) {
+  pen = @dusty
+  pen.save()
+
+  // The pattern is in the canvas's own pixels.
+  pen.reset_transform()
+  trace_line(pen, trail.map(point => project(point) * sharpness))
+  pen.line_width = trail_width * sharpness
+  pen.stroke_style = @polish
+  pen.global_alpha = strength
+  pen.stroke()
+  pen.restore()
+}
+
+fn paint_dust(pen: Pen, plan: Plan) {
+  var rng = random.new(2)
+  on_floor(pen, () => {
+    box(pen, "rgb(238 224 200 / 0.36)", 0.0, 0.0, width, depth)
+    for _ in 0..7000 {
+      (speck, size) = (at(rng.float() * width, rng.float() * depth), 0.5 + rng.float())
+      box(pen, "rgb(255 246 228 / 0.3)", speck.x, speck.y, size, size)
+    }
+  })
+
+  paint_room_names(pen, plan)
+}

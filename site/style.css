@@ -28,6 +28,7 @@ h1 { color: var(--brass); font-size: 1.6rem; font-style: italic }
 
 .board { grid-area: board; align-self: start; position: sticky; top: 0.75rem }
 .board canvas { display: block; width: 100%; aspect-ratio: 840 / 664 }
+.board canvas.aiming { cursor: crosshair; touch-action: none }
 
 .panel { grid-area: panel; display: flex; flex-direction: column; gap: 0.75rem }
 

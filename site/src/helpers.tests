@@ -1,4 +1,5 @@
 import test_tabs { BrowserTab, TestColor, css, open_tab, wait }
+import ./paint/camera { project }
 import ./rules/game { Game }
 import ./rules/houses { House }
 import ./rules/launch { Launch }
@@ -41,4 +42,9 @@ pub fn played(house: House, launches: [Launch]) -> Game {
   }
 
   game
+}
+
+// Where a point on the floor is in the canvas, in the screen's pixels.
+pub fn on_screen(tab: BrowserTab, point: Vector) -> Vector {
+  project(point) * (tab.bounding_box(css("canvas")).width / 840.0)
 }

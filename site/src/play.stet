@@ -3,11 +3,24 @@ import ./rules/game { Game }
 import ./rules/launch { Aim, Launch, Throw }
 import ./rules/motion { tick_seconds }
 import ./rules/top { Spin, Tip }
+import ./rules/vector { Vector }
+
+// The player is shown just enough of the path to plan the first bounce or two.
+const foreseen_ticks = 170
 
 pub var game = Game(:cottage)
 pub var launch = Launch { aim: 30 }
 
 pub live phase = @game.phase()
+
+pub var path: List<Vector> = []
+
+task foresee {
+  run while @phase == :aiming
+  restart on @launch, @game.house, @game.visits.size
+
+  @path = @game.foresee(@launch, foreseen_ticks)
+}
 
 // Time that has passed, but doesn't yet add up to a tick.
 var spare_seconds = 0.0
@@ -25,6 +38,10 @@ pub fn choose_tip(tip: Tip) { @launch.tip = tip }
 pub fn choose_spin(spin: Spin) { @launch.spin = spin }
 pub fn choose_aim(aim: Aim) { @launch.aim = aim }
 pub fn choose_throw(throw: Throw) { @launch.throw = throw }
+
+pub fn aim_at(target: Vector) {
+  if @phase == :aiming { @launch = @launch.aimed_at(target) }
+}
 
 pub fn let_go() { @game.launch(@launch) }
 

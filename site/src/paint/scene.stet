@@ -9,6 +9,7 @@ import ../rules/vector { Vector }
 import ./camera { picture_height, picture_width }
 import ./chinchilla { Mood, paint_chinchilla }
 import ./furniture { paint_furniture }
+import ./guide { paint_path, paint_spin_arrow }
 import ./pen { Pen, show_layer }
 import ./skittles { paint_pin, paint_spot }
 import ./spinner { Pose, paint_top }
@@ -23,10 +24,14 @@ type Thing =
   | chinchilla(Vector)
   | top(Pose)
 
-pub fn paint_scene(pen: Pen, ground: Pen, game: Game, launch: Launch) {
+pub fn paint_scene(pen: Pen, ground: Pen, game: Game, launch: Launch, path: [Vector]) {
   pen.clear_rect(0, 0, picture_width, picture_height)
   show_layer(pen, ground)
   for pin in game.rack.pins { paint_spot(pen, pin) }
+  if game.phase() == :aiming {
+    paint_spin_arrow(pen, launch.spin)
+    paint_path(pen, path)
+  }
 
   seconds = F64(game.clock) * tick_seconds
   for thing in things_in(game, launch).sorted_by(thing => thing.depth()) {

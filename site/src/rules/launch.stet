@@ -1,4 +1,5 @@
 // All that the player gets to decide.
+import ./house { doorstep }
 import ./motion { Velocity }
 import ./top { Spin, Tip, Top }
 import ./vector { Vector, from_angle }
@@ -17,4 +18,15 @@ pub fn Launch.direction(self) -> Vector { from_angle(F64(@aim - 90).to_radians()
 pub fn Launch.top(self) -> Top {
   speed = 120.0 + 40.0 * F64(@throw)
   Top(@tip, @spin, Velocity.from_vector(@direction() * speed))
+}
+
+// This launch, aimed at a point on the floor. The further off that is, the harder the throw.
+pub fn Launch.aimed_at(self, target: Vector) -> Launch {
+  offset = target - doorstep
+  degrees = offset.x.atan2(-offset.y).to_degrees()
+  Launch {
+    ..self,
+    aim: degrees.round().to_int_clamped(-widest_aim, widest_aim),
+    throw: (offset.length() / 36.0).round().to_int_clamped(1, hardest_throw),
+  }
 }

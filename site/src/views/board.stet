@@ -1,9 +1,11 @@
 // The canvas, and the loop that keeps it up to date.
 import browser
+import ../paint/camera { floor_under, picture_width }
 import ../paint/ground { Ground }
 import ../paint/pen { pen_for }
 import ../paint/scene { paint_scene }
 import ../play
+import ../rules/vector { at }
 
 // A hidden tab gets no frames, and the top should still be there when the player comes back.
 const longest_frame_ms = 250.0
@@ -14,7 +16,7 @@ fn animate(canvas: HTMLCanvasElement) {
   var last_frame = await Window.next_frame()
   loop {
     ground.catch_up(play.game)
-    paint_scene(pen, ground.dusty, play.game, play.launch)
+    paint_scene(pen, ground.dusty, play.game, play.launch, play.path)
     now = await Window.next_frame()
     play.pass_time(min(now - last_frame, longest_frame_ms) / 1000.0)
     last_frame = now
@@ -22,5 +24,29 @@ fn animate(canvas: HTMLCanvasElement) {
 }
 
 pub view Board() {
-  <canvas role="img" aria-label="The house" on.mount={await animate(element)}></canvas>
+  // The pointer that's aiming. A second finger is ignored.
+  var pointer: Int? = none
+
+  fn aim(event: PointerEvent) {
+    if @pointer != event.id { return }
+    play.aim_at(floor_under(at(event.x, event.y) * (picture_width / event.width)))
+  }
+
+  fn release(event: PointerEvent) {
+    if @pointer == event.id { @pointer = none }
+  }
+
+  <canvas
+    role="img"
+    aria-label="The house"
+    class.aiming={play.phase == :aiming}
+    on.mount={await animate(element)}
+    on.pointerdown={
+      if event.button == 0 and @pointer is none { @pointer = event.id }
+      aim(event)
+    }
+    on.pointermove={aim(event)}
+    on.pointerup={release(event)}
+    on.pointercancel={release(event)}
+  ></canvas>
 }

@@ -1,0 +1,60 @@
+import test_tabs { BrowserTab, css, wait }
+import ./helpers { brightness_at, choose, on_screen, open_game }
+import ./paint/camera { project }
+import ./rules/game { Game }
+import ./rules/launch { Launch }
+import ./rules/vector { at }
+
+with test_tabs
+
+fn point_at_floor(tab: BrowserTab, x: F64, y: F64) {
+  place = on_screen(tab, at(x, y))
+  tab.point_at(css("canvas"), place.x, place.y)
+}
+
+fn readings(tab: BrowserTab) -> List<Text> { tab.texts(css(".reading")) }
+
+test "dragging on the floor aims, until the button is let go" {
+  tab = open_game()
+  point_at_floor(tab, 300.0, 536.0)
+  tab.pointer_down()
+  expect readings(tab) == ["45° left", "4 of 10"]
+  point_at_floor(tab, 400.0, 348.0)
+  tab.pointer_up()
+  point_at_floor(tab, 700.0, 600.0)
+  expect readings(tab) == ["Straight", "8 of 10"]
+  expect tab.value("Aim") == "0" and tab.value("Throw") == "8"
+}
+
+test "dragging does nothing while a top is spinning" {
+  tab = open_game()
+  before = readings(tab)
+  tab.click("Launch")
+  point_at_floor(tab, 300.0, 536.0)
+  tab.pointer_down()
+  expect readings(tab) == before
+}
+
+test "a second finger doesn't steal the aim, and an interrupted touch doesn't jam it" {
+  tab = open_game()
+  (left, right) = (on_screen(tab, at(300.0, 536.0)), on_screen(tab, at(500.0, 536.0)))
+  tab.finger_down(css("canvas"), left.x, left.y)
+  tab.finger_down(css("canvas"), right.x, right.y, finger: 2)
+  expect readings(tab)[0] == "45° left"
+  tab.cancel_touch()
+  tab.finger_down(css("canvas"), right.x, right.y)
+  expect readings(tab)[0] == "45° right"
+}
+
+test "the dots show the path for the chosen launch, and go when it's launched" {
+  launch = Launch { tip: :needle, spin: :counterclockwise, aim: -50, throw: 7 }
+  dot = project(Game(:cottage).foresee(launch, 170)[18])
+  tab = open_game()
+  expect brightness_at(tab, dot) < 500
+  choose(tab, launch)
+  wait(500ms)
+  expect brightness_at(tab, dot) == 0xff + 0xe9 + 0xa6
+  tab.click("Launch")
+  wait(1s)
+  expect brightness_at(tab, dot) < 500
+}

@@ -26,13 +26,27 @@ main {
 main > header { grid-area: header }
 h1 { color: var(--brass); font-size: 1.6rem; font-style: italic }
 
-.board { grid-area: board; align-self: start; position: sticky; top: 0.75rem }
+.board {
+  grid-area: board;
+  align-self: start;
+  position: sticky;
+  top: 0.75rem;
+  display: grid;
+  align-content: center;
+  height: calc(100dvh - 1.5rem);
+}
+
 .board canvas { display: block; width: 100%; aspect-ratio: 840 / 664 }
 .board canvas.aiming { cursor: crosshair; touch-action: none }
 
 .panel { grid-area: panel; display: flex; flex-direction: column; gap: 0.75rem }
 
+button:not(.primary, .danger, .ghost) { background: rgb(255 255 255 / 0.07) }
+button:not(.primary, .danger, .ghost):enabled:hover { background: rgb(255 255 255 / 0.14) }
+button:not(.ghost)[aria-pressed="true"] { box-shadow: inset 0 0 0 2px var(--brass); color: #ffe9b0 }
+.panel button.primary { height: 2.75rem; font: 700 1.2rem var(--font-heading) }
+
 @media (max-width: 700px), (orientation: portrait) {
   main { grid-template: "header" auto "board" auto "panel" 1fr / minmax(0, 1fr) }
-  .board { position: static; margin-inline: -0.75rem }
+  .board { position: static; height: auto; margin-inline: -0.75rem }
 }

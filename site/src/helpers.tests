@@ -1,4 +1,4 @@
-import test_tabs { BrowserTab, TestColor, css, open_tab, wait }
+import test_tabs { BrowserTab, TestColor, becomes_true, css, open_tab, role, wait }
 import ./paint/camera { project }
 import ./rules/game { Game }
 import ./rules/houses { House }
@@ -48,3 +48,21 @@ pub fn played(house: House, launches: [Launch]) -> Game {
 pub fn on_screen(tab: BrowserTab, point: Vector) -> Vector {
   project(point) * (tab.bounding_box(css("canvas")).width / 840.0)
 }
+
+// Launches a top, and waits until its rim is down.
+pub fn pay_visit(tab: BrowserTab, launch: Launch) {
+  choose(tab, launch)
+  if tab.attribute("Hurry", "aria-pressed") != "true" { tab.click("Hurry") }
+  tab.click("Launch")
+  expect becomes_true(16s, () => tab.has_text(role(:status), "The rim is down."))
+}
+
+// A whole game in the cottage. It leaves three pins standing, worth 10, 50 and 100, out of 370 in
+// all. The three black pins cost 50, and so does one waking, so it scores 110.
+pub const sample_game = [
+  Launch { tip: :cork, aim: 24 },
+  Launch { tip: :bead, aim: 28 },
+  Launch { tip: :needle, spin: :counterclockwise, aim: -40, throw: 8 },
+]
+
+pub fn text_of(tab: BrowserTab, selector: Str) -> Text { tab.texts(css(selector)).join(" | ") }

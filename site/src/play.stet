@@ -9,9 +9,18 @@ import ./rules/vector { Vector }
 const foreseen_ticks = 170
 
 pub var game = Game(:cottage)
-pub var launch = Launch { aim: 30 }
+pub var launch = Launch { aim: 28 }
 
 pub live phase = @game.phase()
+
+// The spin that's left in the top, or that the next one will start with.
+pub live spin_percent = match @game.visits.last() {
+  some(visit) if @phase != :aiming => visit.top.stamina().ceil_div(10)
+  else => @launch.top().stamina().ceil_div(10)
+}
+
+// Hurrying only runs the clock faster, so it changes nothing about where a top goes.
+pub var is_hurrying = false
 
 pub var path: List<Vector> = []
 
@@ -27,7 +36,7 @@ var spare_seconds = 0.0
 
 // The game always moves in whole ticks, so a launch takes the same path at any frame rate.
 pub fn pass_time(seconds: F64) {
-  @spare_seconds += seconds
+  @spare_seconds += if @is_hurrying and @phase == :spinning { seconds * 4.0 } else { seconds }
   while @spare_seconds >= tick_seconds {
     @spare_seconds -= tick_seconds
     _ = @game.step()
@@ -44,5 +53,7 @@ pub fn aim_at(target: Vector) {
 }
 
 pub fn let_go() { @game.launch(@launch) }
+
+pub fn toggle_hurry() { @is_hurrying = not @is_hurrying }
 
 pub fn start_over() { @game = Game(@game.house) }

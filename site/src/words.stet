@@ -1,4 +1,7 @@
 // How the page puts things into words.
+import ./rules/game { Game }
+import ./rules/launch { Launch }
+import ./rules/visit { waking_penalty }
 import ./rules/top { Spin, Tip }
 
 // A number with a proper minus sign.
@@ -33,4 +36,45 @@ pub table spin_name(spin: Spin) -> Str {
 pub table spin_habits(spin: Spin) -> Str {
   :counterclockwise => "Curves left, and follows a wall on its left."
   :clockwise        => "Curves right, and follows a wall on its right."
+}
+
+pub fn signed(value: Int) -> Text {
+  if value > 0 { "+{value}" } else { number(value) }
+}
+
+pub fn launch_summary(launch: Launch) -> Text {
+  spin = spin_name(launch.spin).lower_ascii()
+  "{tip_name(launch.tip)}, {spin}, {aim(launch.aim).lower_ascii()}, throw {launch.throw}"
+}
+
+// A sentence on how the game stands.
+pub fn news(game: Game) -> Text {
+  visit = game.visits.last()
+    else return "Topple the pins, but spare the black ones, and let the chinchilla sleep."
+
+  if not visit.is_over() {
+    if visit.woke_chinchilla {
+      return "Oh dear. The chinchilla is awake, and that costs {waking_penalty}."
+    }
+
+    return "Off it goes. All you can do now is watch."
+  }
+
+  points = visit.points()
+  outcome = if points < 0 {
+    "lost {-points}"
+  } else if points == 0 {
+    "scored nothing"
+  } else {
+    "scored {points}"
+  }
+
+  "The rim is down. That visit {outcome}."
+}
+
+pub table chinchilla_report(wakings: Int) -> Str {
+  0    => "The chinchilla slept through it all."
+  1    => "The chinchilla was woken once."
+  2    => "The chinchilla was woken twice."
+  else => "The chinchilla never got a wink."
 }

@@ -1,13 +1,15 @@
 // The floors of the rooms. The same seed is used each time, so a floor always has the same grain.
 import browser
 import random { Rng }
-import ../rules/house { Plan, Room, Wall, doorstep }
+import ../rules/house { Plan, Room, Wall, depth, doorstep, width }
 import ../rules/vector { Vector, at }
 import ./pen { Pen, box, line, on_floor, oval, serif }
 
 pub fn paint_floors(pen: Pen, plan: Plan) {
   var rng = random.new(1)
   on_floor(pen, () => {
+    pen.rect(0, 0, width, depth)
+    pen.clip()
     for room in plan.rooms { paint_room(pen, room, edit rng) }
     for wall in plan.walls() { paint_shade(pen, wall) }
     paint_doormat(pen)

@@ -39,7 +39,7 @@ pub fn paint_spot(pen: Pen, pin: Pin) {
 
 pub fn paint_pin(pen: Pen, pin: Pin, clock: Int) {
   (progress, heading) = match pin.fall {
-    some(fall) => (min(F64(clock - fall.tick) / ticks_to_fall, 1.0), from_angle(fall.heading))
+    some(fall) => (min(F64(clock - fall.tick) / ticks_to_fall, 1.0), lying_direction(fall.heading))
     none => (0.0, Vector {})
   }
 
@@ -55,8 +55,15 @@ pub fn paint_pin(pen: Pen, pin: Pin, clock: Int) {
   moved_to(pen, project(foot, height: 6.0 * progress), () => {
     pen.rotate(axis.angle() + pi / 2.0)
     pen.scale(1, max(axis.length() / pin_length, 0.5))
+    pen.global_alpha = 1.0 - 0.25 * progress
     paint_skittle(pen, pin.spot)
   })
+}
+
+// A pin that lay straight up the screen would seem to be standing, so each is turned toward a side.
+fn lying_direction(heading: F64) -> Vector {
+  direction = from_angle(heading)
+  at(direction.x, direction.y * 0.35).direction()
 }
 
 // Its foot is at the origin, and it points up the screen.

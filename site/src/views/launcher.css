@@ -3,11 +3,6 @@ fieldset { min-width: 0; margin: 0; padding: 0; border: 0 }
 
 .choice { display: flex; flex-wrap: wrap; gap: 0.3rem 0.4rem }
 .choice button { flex: 1 1 auto; height: auto; min-height: 2.5rem; padding: 0.25rem 0.5rem }
-.choice button[aria-pressed="true"] {
-  border-color: var(--brass);
-  background: color-mix(in srgb, var(--brass) 20%, transparent);
-  color: var(--foreground);
-}
 .choice small { flex-basis: 100%; color: var(--muted-foreground); line-height: 1.3 }
 .choice svg[viewBox="0 0 32 36"] { width: 1.7rem; height: 1.9rem }
 
@@ -20,4 +15,6 @@ fieldset { min-width: 0; margin: 0; padding: 0; border: 0 }
 .slider input { flex: 1; min-width: 0 }
 .reading { flex: 0 0 4.2rem; white-space: nowrap; color: var(--muted-foreground); font-variant-numeric: tabular-nums; text-align: right }
 
-.primary { height: 2.9rem; font: 700 1.2rem var(--font-heading) }
+.go { display: flex; gap: 0.4rem }
+.go button { height: 2.75rem }
+.go .primary { flex: 1 }

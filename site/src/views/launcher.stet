@@ -12,9 +12,14 @@ pub view Launcher() {
       <SpinChoice/>
       <Sliders/>
     </fieldset>
-    <button class="primary" disabled={play.phase != :aiming} on.click={play.let_go()}>
-      "Launch"
-    </button>
+    <div class="go">
+      <button class="primary" disabled={play.phase != :aiming} on.click={play.let_go()}>
+        "Launch"
+      </button>
+      <button aria-pressed={play.is_hurrying} on.click={play.toggle_hurry()}>
+        <Icon name={icons.fast_forward}/>"Hurry"
+      </button>
+    </div>
   </section>
 }
 

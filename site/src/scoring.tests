@@ -1,0 +1,79 @@
+import test_tabs { BrowserTab, css, wait }
+import ./helpers { brightness_at, choose, open_game, pay_visit, sample_game, text_of }
+import ./rules/vector { at }
+
+with test_tabs
+
+fn figures(tab: BrowserTab) -> List<Text> {
+  [".score", ".visit"].map(figure => text_of(tab, figure))
+}
+
+test "a whole game is scored and written up, and can be played again from a clean floor" {
+  set_time_limit(120s)
+  tab = open_game()
+  expect figures(tab) == ["0", "1 of 3"] and tab.count(css("li")) == 0
+  hall_floor = List.filled_by(8, i => at(310.0 + 6.0 * F64(i), 520.0))
+  dust = hall_floor.map(place => brightness_at(tab, place))
+
+  pay_visit(tab, sample_game[0])
+  expect figures(tab) == ["70", "2 of 3"]
+    and tab.is_visible("The rim is down. That visit scored 70.")
+  expect text_of(tab, ".rooms") == "Hall, Kitchen, Pantry, Bedroom, Study"
+  expect text_of(tab, ".tally span") == "+5 | +10 | +25 | +50 | −20 | +25 | +25 | chinchilla −50"
+
+  pay_visit(tab, sample_game[1])
+  pay_visit(tab, sample_game[2])
+  expect figures(tab) == ["110", "3 of 3"] and not tab.is_visible("Launch")
+  expect text_of(tab, ".points") == "+70 | +5 | +35"
+  expect tab.texts(css(".launch"))[2] == "Needle, counterclockwise, 40° left, throw 8"
+  expect tab.has_text(css(".ending"), "You scored 110, and toppled 12 of the 15 pins worth having.")
+  expect tab.has_text(css(".ending"), "The chinchilla was woken once.")
+  expect hall_floor.map(place => brightness_at(tab, place)) != dust
+
+  tab.click("Play again")
+  tab.type("Aim", "28")
+  wait(500ms)
+  expect figures(tab) == ["0", "1 of 3"] and tab.count(css("li")) == 0
+  expect hall_floor.map(place => brightness_at(tab, place)) == dust
+}
+
+test "a double click launches just one top" {
+  tab = open_game()
+  tab.double_click("Launch")
+  wait(1s)
+  expect tab.count(css("li")) == 1 and text_of(tab, ".visit") == "1 of 3"
+}
+
+// Throws of 1 and 10 are 160 and 520 mm a second, which cost 2.2% and 22.8% of the useful spin.
+test "the gauge shows what a throw will cost, and then runs down" {
+  tab = open_game()
+  tab.type("Throw", "1")
+  expect text_of(tab, ".spin") == "98%"
+  tab.type("Throw", "10")
+  expect text_of(tab, ".spin") == "78%"
+  tab.click("Launch")
+  wait(2s)
+  expect "50%" < text_of(tab, ".spin") < "76%"
+}
+
+test "a visit ends the same way without hurrying, and at another frame rate" {
+  set_time_limit(120s)
+  tab = open_game()
+  tab.set_frame_rate(7)
+  choose(tab, sample_game[0])
+  tab.click("Launch")
+  wait(6s)
+  expect tab.is_disabled("Launch")
+  wait(10s)
+  expect figures(tab) == ["70", "2 of 3"]
+}
+
+test "a top waits while its tab is hidden" {
+  tab = open_game()
+  tab.click("Launch")
+  tab.hide()
+  wait(5m)
+  tab.show()
+  wait(1s)
+  expect tab.is_visible("Off it goes. All you can do now is watch.")
+}

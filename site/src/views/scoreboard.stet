@@ -1,0 +1,17 @@
+import ../play
+import ../rules/game { visits_in_a_game }
+import ../words
+
+pub view Scoreboard() {
+  live visit_number = play.game.visits.size + (if play.phase == :aiming { 1 } else { 0 })
+
+  <section class="scoreboard" aria-label="The score">
+    <dl>
+      <div><dt>"Score"</dt><dd class="score">{words.number(play.game.score())}</dd></div>
+      <div><dt>"Visit"</dt><dd class="visit">"{@visit_number} of {visits_in_a_game}"</dd></div>
+      <div><dt>"Spin"</dt><dd class="spin">"{play.spin_percent}%"</dd></div>
+    </dl>
+    <div class="gauge" aria-hidden="true"><div style.width="{play.spin_percent}%"></div></div>
+    <p role="status">{words.news(play.game)}</p>
+  </section>
+}

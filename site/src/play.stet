@@ -1,7 +1,10 @@
 // The game that's being played, and the launch that the player is getting ready.
+import storage
 import ./rules/game { Game }
+import ./rules/houses { House }
 import ./rules/launch { Aim, Launch, Throw }
 import ./rules/motion { tick_seconds }
+import ./rules/records { Records }
 import ./rules/top { Spin, Tip }
 import ./rules/vector { Vector }
 
@@ -12,6 +15,13 @@ pub var game = Game(:cottage)
 pub var launch = Launch { aim: 28 }
 
 pub live phase = @game.phase()
+
+live records = storage.slot("records", Records {})
+
+// Whether the game that has just finished beat an earlier best.
+pub var is_new_best = false
+
+pub fn best_in(house: House) -> Int? { @records.value.best_in(house) }
 
 // The spin that's left in the top, or that the next one will start with.
 pub live spin_percent = match @game.visits.last() {
@@ -39,8 +49,15 @@ pub fn pass_time(seconds: F64) {
   @spare_seconds += if @is_hurrying and @phase == :spinning { seconds * 4.0 } else { seconds }
   while @spare_seconds >= tick_seconds {
     @spare_seconds -= tick_seconds
-    _ = @game.step()
+    for event in @game.step() {
+      if event == :rim_down and @game.phase() == :finished { keep_score() }
+    }
   }
+}
+
+fn keep_score() {
+  (house, score) = (@game.house, @game.score())
+  @is_new_best = @records.change(it => it.enter(house, score))
 }
 
 pub fn choose_tip(tip: Tip) { @launch.tip = tip }
@@ -56,4 +73,4 @@ pub fn let_go() { @game.launch(@launch) }
 
 pub fn toggle_hurry() { @is_hurrying = not @is_hurrying }
 
-pub fn start_over() { @game = Game(@game.house) }
+pub fn start_game(house: House) { @game = Game(house) }

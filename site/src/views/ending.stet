@@ -1,16 +1,22 @@
 import ../play
+import ../rules/records { star_scores, stars_for }
 import ../words
+import ./stars { Stars }
 
 pub view Ending() {
+  live score = play.game.score()
+  live next_star = star_scores(play.game.house).first_where(needed => needed > @score)
   live prizes = play.game.rack.pins.filter(pin => pin.spot.value > 0)
 
   <section class="ending">
-    <h2>"The visiting is over"</h2>
+    <div class="rating"><Stars count={stars_for(play.game.house, @score)}/></div>
+    <h2>if play.is_new_best { "Your best game yet!" } else { "The visiting is over" }</h2>
     <p>
-      "You scored {words.number(play.game.score())}, and toppled "
+      "You scored {words.number(@score)}, and toppled "
       "{@prizes.count(pin => pin.is_down())} of the {@prizes.size} pins worth having. "
       {words.chinchilla_report(play.game.visits.count(visit => visit.woke_chinchilla))}
     </p>
-    <button class="primary" on.click={play.start_over()}>"Play again"</button>
+    if @next_star is some(needed) { <p class="muted">"The next star is at {needed}."</p> }
+    <button class="primary" on.click={play.start_game(play.game.house)}>"Play again"</button>
   </section>
 }

@@ -1,0 +1,65 @@
+import test_tabs { BrowserTab, css, wait }
+import ./helpers { color_at, open_game, pay_visit, sample_game, text_of }
+
+with test_tabs
+
+fn house_button(title: Str) -> Text { css(".street button .title", text: title) }
+
+fn chosen_house(tab: BrowserTab) -> Text { text_of(tab, ".street [aria-pressed=true] .title") }
+
+fn save_records(tab: BrowserTab, best: Str) { tab.store(:local, "records", "\{\"best\":{best}}") }
+
+test "choosing another house draws it, and shows its own best and stars" {
+  tab = open_game()
+  save_records(tab, `{"cottage":200,"manor":155}`)
+  expect text_of(tab, ".best") == "200"
+  expect tab.attribute(css(".street [aria-pressed=true] .stars"), "aria-label") == "2 of 3 stars"
+  tab.click(house_button("Manor"))
+  wait(500ms)
+  expect chosen_house(tab) == "Manor" and text_of(tab, ".best") == "155"
+  expect tab.attribute(css(".street [aria-pressed=true] .stars"), "aria-label") == "1 of 3 stars"
+
+  // The cottage has a blue pantry here, and the manor has the boards of its gallery.
+  floor = color_at(tab, 200.0, 200.0)
+  expect floor.r > floor.b + 40
+  tab.click(house_button("Townhouse"))
+  expect text_of(tab, ".best") == "–"
+}
+
+test "leaving a game that's under way has to be confirmed, and keeps no score" {
+  tab = open_game()
+  tab.click("Launch")
+  wait(2s)
+  tab.click(house_button("Cottage"))
+  expect not tab.is_visible("Give up this game?")
+  tab.click(house_button("Manor"))
+  expect tab.is_visible("Give up this game?")
+  tab.click("Keep playing")
+  expect chosen_house(tab) == "Cottage" and tab.count(css("li")) == 1
+
+  tab.click(house_button("Manor"))
+  tab.click("Give up")
+  expect chosen_house(tab) == "Manor" and tab.count(css("li")) == 0
+  expect tab.is_enabled("Launch") and tab.stored(:local, "records") is none
+}
+
+test "a finished game sets a new best only if it beats the old one, and that outlasts a reload" {
+  set_time_limit(120s)
+  (earlier, heading, best) =
+    each((105, "Your best game yet!", "110"), (115, "The visiting is over", "115"))
+
+  tab = open_game()
+  save_records(tab, "\{\"cottage\":{earlier}}")
+  for launch in sample_game { pay_visit(tab, launch) }
+  expect text_of(tab, ".ending h2") == heading and tab.is_visible("The next star is at 200.")
+  expect tab.attribute(css(".rating .stars"), "aria-label") == "1 of 3 stars"
+  tab.reload()
+  expect text_of(tab, ".best") == best
+}
+
+test "records that can't be read are treated as none" {
+  tab = open_game()
+  save_records(tab, "\"nonsense\"")
+  tab.reload()
+  expect text_of(tab, ".best") == "–" and tab.is_enabled("Launch")
+}

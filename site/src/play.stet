@@ -1,5 +1,6 @@
 // The game that's being played, and the launch that the player is getting ready.
 import storage
+import ./paint/effect { Effect }
 import ./rules/game { Game }
 import ./rules/houses { House }
 import ./rules/launch { Aim, Launch, Throw }
@@ -7,6 +8,7 @@ import ./rules/motion { tick_seconds }
 import ./rules/records { Records }
 import ./rules/top { Spin, Tip }
 import ./rules/vector { Vector }
+import ./rules/visit { Event }
 
 // The player is shown just enough of the path to plan the first bounce or two.
 const foreseen_ticks = 170
@@ -41,6 +43,8 @@ task foresee {
   @path = @game.foresee(@launch, foreseen_ticks)
 }
 
+pub var effects: List<Effect> = []
+
 // Time that has passed, but doesn't yet add up to a tick.
 var spare_seconds = 0.0
 
@@ -49,10 +53,16 @@ pub fn pass_time(seconds: F64) {
   @spare_seconds += if @is_hurrying and @phase == :spinning { seconds * 4.0 } else { seconds }
   while @spare_seconds >= tick_seconds {
     @spare_seconds -= tick_seconds
-    for event in @game.step() {
-      if event == :rim_down and @game.phase() == :finished { keep_score() }
-    }
+    for event in @game.step() { notice(event) }
   }
+
+  clock = @game.clock
+  @effects.retain(effect => not effect.has_faded(clock))
+}
+
+fn notice(event: Event) {
+  @effects.push(Effect { event, tick: @game.clock })
+  if event == :rim_down and @game.phase() == :finished { keep_score() }
 }
 
 fn keep_score() {
@@ -73,4 +83,7 @@ pub fn let_go() { @game.launch(@launch) }
 
 pub fn toggle_hurry() { @is_hurrying = not @is_hurrying }
 
-pub fn start_game(house: House) { @game = Game(house) }
+pub fn start_game(house: House) {
+  @game = Game(house)
+  @effects = []
+}

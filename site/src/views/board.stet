@@ -1,6 +1,7 @@
 // The canvas, and the loop that keeps it up to date.
 import browser
 import ../paint/camera { floor_under, picture_width }
+import ../paint/effect { paint_effect }
 import ../paint/ground { Ground }
 import ../paint/pen { pen_for }
 import ../paint/scene { paint_scene }
@@ -17,6 +18,7 @@ fn animate(canvas: HTMLCanvasElement) {
   loop {
     ground.catch_up(play.game)
     paint_scene(pen, ground.dusty, play.game, play.launch, play.path)
+    for effect in play.effects { paint_effect(pen, effect, play.game.plan.basket, play.game.clock) }
     now = await Window.next_frame()
     play.pass_time(min(now - last_frame, longest_frame_ms) / 1000.0)
     last_frame = now

@@ -23,8 +23,8 @@ main {
   background: none;
 }
 
-main > header { grid-area: header }
-h1 { color: var(--brass); font-size: 1.6rem; font-style: italic }
+main > header { grid-area: header; display: flex; align-items: center }
+h1 { flex: 1; margin: 0; color: var(--brass); font: italic 700 1.5rem/1.1 var(--font-heading) }
 
 .board {
   grid-area: board;

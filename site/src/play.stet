@@ -9,6 +9,7 @@ import ./rules/records { Records }
 import ./rules/top { Spin, Tip }
 import ./rules/vector { Vector }
 import ./rules/visit { Event }
+import ./sound
 
 // The player is shown just enough of the path to plan the first bounce or two.
 const foreseen_ticks = 170
@@ -56,11 +57,16 @@ pub fn pass_time(seconds: F64) {
     for event in @game.step() { notice(event) }
   }
 
+  if @game.visits.last() is some(visit) and not visit.is_over() {
+    sound.hum(visit.top.spin_rate(), visit.tilt() * visit.wobble.sin())
+  }
+
   clock = @game.clock
   @effects.retain(effect => not effect.has_faded(clock))
 }
 
 fn notice(event: Event) {
+  sound.announce(event)
   @effects.push(Effect { event, tick: @game.clock })
   if event == :rim_down and @game.phase() == :finished { keep_score() }
 }
@@ -79,7 +85,10 @@ pub fn aim_at(target: Vector) {
   if @phase == :aiming { @launch = @launch.aimed_at(target) }
 }
 
-pub fn let_go() { @game.launch(@launch) }
+pub fn let_go() {
+  sound.switch_on()
+  @game.launch(@launch)
+}
 
 pub fn toggle_hurry() { @is_hurrying = not @is_hurrying }
 

@@ -1,19 +1,23 @@
 import icons { Icon }
 import widgets/dialog
+import widgets/tooltips
+import ./keys
 import ./play
 import ./sound
 import ./views/board { Board }
 import ./views/ending { Ending }
 import ./views/guest_book { GuestBook }
+import ./views/help { Help }
 import ./views/launcher { Launcher }
 import ./views/scoreboard { Scoreboard }
 import ./views/street { Street }
 
 view Page() {
-  <main class="dark">
+  <main class="dark" on.keydown={keys.press(event)}>
     <header>
       <h1>"The Top Goes Visiting"</h1>
       <SoundButton/>
+      <Help/>
     </header>
     <div class="board"><Board/></div>
     <div class="panel">
@@ -23,6 +27,7 @@ view Page() {
       <GuestBook/>
     </div>
     <dialog.ConfirmDialog/>
+    <tooltips.Tooltips/>
   </main>
 }
 
@@ -30,6 +35,8 @@ view SoundButton() {
   <button
     class="ghost icon"
     aria-label={if sound.is_muted { "Turn the sound on" } else { "Turn the sound off" }}
+    data-tip="Sound"
+    data-tip-keys="M"
     on.click={sound.toggle_mute()}
   >
     <Icon name={if sound.is_muted { icons.volume_x } else { icons.volume_2 }}/>

@@ -1,5 +1,6 @@
 // The game that's being played, and the launch that the player is getting ready.
 import storage
+import widgets/dialog
 import ./paint/effect { Effect }
 import ./rules/game { Game }
 import ./rules/houses { House }
@@ -51,6 +52,9 @@ var spare_seconds = 0.0
 
 // The game always moves in whole ticks, so a launch takes the same path at any frame rate.
 pub fn pass_time(seconds: F64) {
+  // The game mustn't finish behind the question of whether to give it up.
+  if start_game.running { return }
+
   @spare_seconds += if @is_hurrying and @phase == :spinning { seconds * 4.0 } else { seconds }
   while @spare_seconds >= tick_seconds {
     @spare_seconds -= tick_seconds
@@ -76,13 +80,15 @@ fn keep_score() {
   @is_new_best = @records.change(it => it.enter(house, score))
 }
 
-pub fn choose_tip(tip: Tip) { @launch.tip = tip }
-pub fn choose_spin(spin: Spin) { @launch.spin = spin }
-pub fn choose_aim(aim: Aim) { @launch.aim = aim }
-pub fn choose_throw(throw: Throw) { @launch.throw = throw }
+pub fn choose_tip(tip: Tip) { prepare(Launch { ..@launch, tip }) }
+pub fn choose_spin(spin: Spin) { prepare(Launch { ..@launch, spin }) }
+pub fn choose_aim(aim: Aim) { prepare(Launch { ..@launch, aim }) }
+pub fn choose_throw(throw: Throw) { prepare(Launch { ..@launch, throw }) }
+pub fn aim_at(target: Vector) { prepare(@launch.aimed_at(target)) }
 
-pub fn aim_at(target: Vector) {
-  if @phase == :aiming { @launch = @launch.aimed_at(target) }
+// While a top is out, the controls go on showing how it was launched.
+fn prepare(next: Launch) {
+  if @phase == :aiming { @launch = next }
 }
 
 pub fn let_go() {
@@ -92,7 +98,21 @@ pub fn let_go() {
 
 pub fn toggle_hurry() { @is_hurrying = not @is_hurrying }
 
-pub fn start_game(house: House) {
+// Asks first if that would throw away a game that's under way.
+pub action start_game(house: House) {
+  skip if running
+
+  if @phase != :finished and not @game.visits.is_empty() {
+    is_sure = await dialog.confirm(
+      "Give up this game?",
+      detail: "Its score won't be kept.",
+      accept: "Give up",
+      decline: "Keep playing",
+    )
+
+    if not is_sure { return }
+  }
+
   @game = Game(house)
   @effects = []
 }

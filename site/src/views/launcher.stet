@@ -13,10 +13,10 @@ pub view Launcher() {
       <Sliders/>
     </fieldset>
     <div class="go">
-      <button class="primary" disabled={play.phase != :aiming} on.click={play.let_go()}>
+      <button class="primary" data-tip="Let the top go" data-tip-keys="L" disabled={play.phase != :aiming} on.click={play.let_go()}>
         "Launch"
       </button>
-      <button aria-pressed={play.is_hurrying} on.click={play.toggle_hurry()}>
+      <button data-tip="Watch at four times the speed" data-tip-keys="H" aria-pressed={play.is_hurrying} on.click={play.toggle_hurry()}>
         <Icon name={icons.fast_forward}/>"Hurry"
       </button>
     </div>
@@ -64,6 +64,11 @@ view SpinChoice() {
   </div>
 }
 
+// A slider that has the focus gets the arrow keys, in place of the page's shortcuts.
+fn keep_arrows(event: KeyEvent) {
+  if event.key.starts_with("Arrow") { event.stop_propagation() }
+}
+
 view Sliders() {
   <label class="slider">
     <span>"Aim"</span>
@@ -75,6 +80,7 @@ view Sliders() {
       max={widest_aim}
       value={play.launch.aim}
       on.input={play.choose_aim(value)}
+      on.keydown={keep_arrows(event)}
     />
     <span class="reading">{words.aim(play.launch.aim)}</span>
   </label>
@@ -87,6 +93,7 @@ view Sliders() {
       max={hardest_throw}
       value={play.launch.throw}
       on.input={play.choose_throw(value)}
+      on.keydown={keep_arrows(event)}
     />
     <span class="reading">"{play.launch.throw} of {hardest_throw}"</span>
   </label>

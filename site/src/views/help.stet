@@ -1,0 +1,41 @@
+import icons { Icon }
+import widgets/dialog
+import widgets/shortcuts
+import ../keys
+import ../rules/visit { waking_penalty }
+
+pub view Help() {
+  var is_open = false
+
+  <button class="ghost icon" aria-label="How to play" data-tip="How to play" on.click={@is_open = true}>
+    <Icon name={icons.circle_question_mark}/>
+  </button>
+  if @is_open {
+    <dialog.Dialog aria-label="The rules" on.close={@is_open = false}>
+      <div class="help">
+        <h2 tabindex="-1" autofocus>"How to play"</h2>
+        <p>
+          "You have three tops to send through the house. Choose a tip and a spin, drag on the floor "
+          "to aim, and launch. The dots show how the trip will begin. After that you can only watch."
+        </p>
+        <ul>
+          <li>
+            "Each pin counts once, when it falls, whether the top hit it or another pin did. Pins in "
+            "far rooms are worth more, and black pins cost you."
+          </li>
+          <li>
+            "A wall kicks the top along itself, the way that the spin would roll it. Every kick uses "
+            "up some spin, and so does a hard throw."
+          </li>
+          <li>
+            "If the top or a flying pin bumps the chinchilla's basket, she wakes, and that visit "
+            "loses {waking_penalty}. She's asleep again by the next launch."
+          </li>
+          <li>"The top wobbles more as it tires. The turn ends when its rim touches the floor."</li>
+        </ul>
+        <div class="keys"><shortcuts.Sheet commands={keys.commands}/></div>
+        <button class="primary" on.click={@is_open = false}>"Back to the house"</button>
+      </div>
+    </dialog.Dialog>
+  }
+}

@@ -8,7 +8,7 @@
 }
 
 /* The house stands on a baize table, under a lamp. */
-body { background: radial-gradient(90% 100% at 38% 45%, #24463b, #0d1b18) fixed #0d1b18 }
+html { background: #0d1b18 }
 
 main {
   /* The picture is as large as the window lets it be, beside the panel. */
@@ -20,11 +20,11 @@ main {
   justify-content: center;
   min-height: 100dvh;
   padding: 0.75rem;
-  background: none;
+  background: radial-gradient(90% 100% at 38% 45%, #24463b, #0d1b18);
 }
 
 main > header { grid-area: header; display: flex; align-items: center }
-h1 { flex: 1; margin: 0; color: var(--brass); font: italic 700 1.5rem/1.1 var(--font-heading) }
+h1 { flex: 1; margin: 0; color: var(--brass); font: italic 700 1.4rem/1.1 var(--font-heading) }
 
 .board {
   grid-area: board;
@@ -49,6 +49,13 @@ button:not(.ghost)[aria-pressed="true"] { box-shadow: inset 0 0 0 2px var(--bras
 dialog:has(.help) { width: min(38rem, 100vw - 2rem) }
 
 @media (max-width: 700px), (orientation: portrait) {
-  main { grid-template: "header" auto "board" auto "panel" 1fr / minmax(0, 1fr) }
+  main { grid-template: "header" auto "board" auto "panel" 1fr / minmax(0, 1fr); gap: 0.25rem }
   .board { position: static; height: auto; margin-inline: -0.75rem }
+  .board canvas { max-width: calc(70dvh * 840 / 664); margin-inline: auto }
+
+  /* On a narrow screen, Launch and the score come straight after the house. */
+  .panel .launcher { display: contents }
+  .panel :is(.go, .ending) { order: -3 }
+  .panel .scoreboard { order: -2 }
+  .panel fieldset { order: -1 }
 }

@@ -16,6 +16,7 @@ view Page() {
   <main class="dark" on.keydown={keys.press(event)}>
     <header>
       <h1>"The Top Goes Visiting"</h1>
+      <RestartButton/>
       <SoundButton/>
       <Help/>
     </header>
@@ -29,6 +30,19 @@ view Page() {
     <dialog.ConfirmDialog/>
     <tooltips.Tooltips/>
   </main>
+}
+
+view RestartButton() {
+  <button
+    class="ghost icon"
+    aria-label="Start again"
+    data-tip="Start again"
+    data-tip-keys="N"
+    disabled={play.game.visits.is_empty()}
+    on.click={play.start_game(play.game.house)}
+  >
+    <Icon name={icons.brush_cleaning}/>
+  </button>
 }
 
 view SoundButton() {

@@ -1,5 +1,5 @@
 import test_tabs { BrowserTab, becomes_true, css, wait }
-import ./helpers { brightness_at, choose, color_at, open_game, played }
+import ./helpers { brightness_at, choose, color_at, open_game, pay_visit, played, sample_game }
 import ./paint/camera { project }
 import ./rules/launch { Launch }
 import ./rules/vector { at }
@@ -62,4 +62,31 @@ test "the dust is swept where the tip went, and left alone elsewhere" {
   wait(3s)
   expect swept.all(place => brightness_at(tab, place) < dust - 100)
   expect brightness_at(tab, untouched) == dust
+}
+
+test "the picture and its description show the fallen pins and the woken chinchilla" {
+  tab = open_game()
+  expect tab.name_of(css("canvas"))
+    == "The cottage, with 18 pins standing and the chinchilla asleep"
+
+  // Her head comes up to here when she sits, and this is the pink pin that the top will hit.
+  (head, pin) = (at(420.0, 296.0), at(355.0, 216.0))
+  expect brightness_at(tab, head) < 450 and brightness_at(tab, pin) > 500
+  pay_visit(tab, sample_game[0])
+  wait(2s)
+  expect tab.name_of(css("canvas")) == "The cottage, with 11 pins standing and the chinchilla awake"
+  expect brightness_at(tab, head) > 550 and brightness_at(tab, pin) < 450
+}
+
+test "on a phone nothing is cut off, and Launch is on the first screen" {
+  (width, height) = each((320, 568), (390, 800))
+  tab = open_game()
+  tab.resize(width, height)
+  launch = tab.bounding_box("Launch")
+  expect not tab.overflows_horizontally(css("html")) and launch.y + launch.height < F64(height)
+}
+
+test "random clicks and keys never break the page" {
+  set_time_limit(120s)
+  open_game().run_random_steps(60)
 }

@@ -41,10 +41,12 @@ test "starting again in the middle of a visit asks first, and the top waits for 
   tab = open_game()
   tab.press("l")
   wait(2s)
-  tab.press("n")
+  tab.click("Start again")
   spin = text_of(tab, ".spin")
   wait(2s)
   expect text_of(tab, ".spin") == spin
+  tab.click("Keep playing")
+  tab.press("n")
   tab.click("Give up")
   expect text_of(tab, ".score") == "0" and tab.is_enabled("Launch")
 }

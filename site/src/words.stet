@@ -78,3 +78,10 @@ pub table chinchilla_report(wakings: Int) -> Str {
   2    => "The chinchilla was woken twice."
   else => "The chinchilla never got a wink."
 }
+
+// What the picture shows, for someone who can't see it.
+pub fn picture_summary(game: Game) -> Text {
+  standing = game.rack.pins.count(pin => not pin.is_down()).with_noun("pin", "pins")
+  chinchilla = if game.is_chinchilla_awake() { "awake" } else { "asleep" }
+  "The {game.house.title.lower_ascii()}, with {standing} standing and the chinchilla {chinchilla}"
+}

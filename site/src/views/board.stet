@@ -7,6 +7,7 @@ import ../paint/pen { pen_for }
 import ../paint/scene { paint_scene }
 import ../play
 import ../rules/vector { at }
+import ../words
 
 // A hidden tab gets no frames, and the top should still be there when the player comes back.
 const longest_frame_ms = 250.0
@@ -40,7 +41,7 @@ pub view Board() {
 
   <canvas
     role="img"
-    aria-label="The house"
+    aria-label={words.picture_summary(play.game)}
     class.aiming={play.phase == :aiming}
     on.mount={await animate(element)}
     on.pointerdown={

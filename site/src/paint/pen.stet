@@ -85,12 +85,16 @@ pub fn line(pen: Pen, color: Str, width: F64, points: [Vector]) {
   pen.stroke()
 }
 
-// Words with an outline, so that they can be read on any floor.
+// Words with an outline, so that they can be read on any floor. One font is scaled to the size,
+// since a browser takes milliseconds to set up a font for each new size that it's asked for.
 pub fn label(pen: Pen, words: Str, place: Vector, size: F64, color: Str, outline: Str) {
-  pen.font = "bold {size}px {serif}"
-  pen.line_width = size / 5.0
-  pen.stroke_style = outline
-  pen.stroke_text(words, place.x, place.y)
-  pen.fill_style = color
-  pen.fill_text(words, place.x, place.y)
+  moved_to(pen, place, () => {
+    pen.scale(size / 20.0, size / 20.0)
+    pen.font = "bold 20px {serif}"
+    pen.line_width = 4
+    pen.stroke_style = outline
+    pen.stroke_text(words, 0, 0)
+    pen.fill_style = color
+    pen.fill_text(words, 0, 0)
+  })
 }

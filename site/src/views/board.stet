@@ -19,7 +19,10 @@ fn animate(canvas: HTMLCanvasElement) {
   loop {
     ground.catch_up(play.game)
     paint_scene(pen, ground.dusty, play.game, play.launch, play.path)
-    for effect in play.effects { paint_effect(pen, effect, play.game.plan.basket, play.game.clock) }
+    for effect in play.effects {
+      paint_effect(pen, effect, play.game.plan.basket, play.game.clock)
+    }
+
     now = await Window.next_frame()
     play.pass_time(min(now - last_frame, longest_frame_ms) / 1000.0)
     last_frame = now

@@ -10,7 +10,9 @@ pub view Ending() {
 
   <section class="ending">
     <div class="rating"><Stars count={stars_for(play.game.house, @score)}/></div>
-    <h2>if play.is_new_best { "Your best game yet!" } else { "The visiting is over" }</h2>
+    <h2>
+      if play.is_new_best { "Your best game yet!" } else { "The visiting is over" }
+    </h2>
     <p>
       "You scored {words.number(@score)}, and toppled "
       "{@prizes.count(pin => pin.is_down())} of the {@prizes.size} pins worth having. "

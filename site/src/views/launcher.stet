@@ -13,10 +13,21 @@ pub view Launcher() {
       <Sliders/>
     </fieldset>
     <div class="go">
-      <button class="primary" data-tip="Let the top go" data-tip-keys="L" disabled={play.phase != :aiming} on.click={play.let_go()}>
+      <button
+        class="primary"
+        data-tip="Let the top go"
+        data-tip-keys="L"
+        disabled={play.phase != :aiming}
+        on.click={play.let_go()}
+      >
         "Launch"
       </button>
-      <button data-tip="Watch at four times the speed" data-tip-keys="H" aria-pressed={play.is_hurrying} on.click={play.toggle_hurry()}>
+      <button
+        data-tip="Watch at four times the speed"
+        data-tip-keys="H"
+        aria-pressed={play.is_hurrying}
+        on.click={play.toggle_hurry()}
+      >
         <Icon name={icons.fast_forward}/>"Hurry"
       </button>
     </div>

@@ -10,7 +10,9 @@ pub view Scoreboard() {
       <div><dt>"Score"</dt><dd class="score">{words.number(play.game.score())}</dd></div>
       <div>
         <dt>"Best"</dt>
-        <dd class="best">{play.best_in(play.game.house).map(best => words.number(best)) else "–"}</dd>
+        <dd class="best">
+          {play.best_in(play.game.house).map(best => words.number(best)) else "–"}
+        </dd>
       </div>
       <div><dt>"Visit"</dt><dd class="visit">"{@visit_number} of {visits_in_a_game}"</dd></div>
       <div><dt>"Spin"</dt><dd class="spin">"{play.spin_percent}%"</dd></div>

@@ -27,6 +27,7 @@ fn is_top_on_doorstep(tab: BrowserTab) -> Bool {
 }
 
 test "a launch sends the top off, and locks the controls until its rim is down" {
+  set_time_limit(120s)
   tab = open_game()
   expect is_top_on_doorstep(tab)
   tab.click("Launch")

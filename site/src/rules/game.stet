@@ -34,7 +34,11 @@ pub fn Game.phase(self) -> Phase {
   if @visits.size < visits_in_a_game { :aiming } else { :finished }
 }
 
-pub fn Game.score(self) -> Int { @visits.sum(visit => visit.points()) }
+pub fn Game.score(self) -> Int {
+  claim result == @rack.points - 50 * @visits.count(visit => visit.woke_chinchilla)
+
+  @visits.sum(visit => visit.points())
+}
 
 // Once she's woken, she stays up until the next launch.
 pub fn Game.is_chinchilla_awake(self) -> Bool { @visits.last()?.woke_chinchilla else false }
@@ -53,6 +57,12 @@ pub fn Game.launch(edit self, launch: Launch) {
 
 pub fn Game.step(edit self) -> List<Event> {
   claim @rack.follows(old @rack)
+
+  // While a top spins, each step is one more tick of the same visit.
+  claim @visits.size == old @visits.size
+  claim if old @phase() == :spinning {
+    @visits[@visits.size - 1].ticks == (old @visits)[@visits.size - 1].ticks + 1
+  }
 
   // Once the rim is down, nothing moves and nothing scores.
   claim if old @phase() != :spinning { identical(self, Game { ..old self, clock: @clock }) }

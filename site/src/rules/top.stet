@@ -158,9 +158,15 @@ pub fn Top.glance(edit self, normal: Normal) {
 
   stopped = @velocity.rebounded(normal, 0)
   @velocity = Velocity {
-    x: (2 * @velocity.x + stopped.x) / 3,
-    y: (2 * @velocity.y + stopped.y) / 3,
+    x: third_of_the_way(@velocity.x, stopped.x),
+    y: third_of_the_way(@velocity.y, stopped.y),
   }
+}
+
+fn third_of_the_way(from: Int, to: Int) -> Int {
+  claim 3 * result * result <= 2 * from * from + to * to
+
+  (2 * from + to) / 3
 }
 
 // Speed that's lost is gone, and doesn't go back into the spin.

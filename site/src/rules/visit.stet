@@ -49,7 +49,12 @@ pub fn Visit.new(launch: Launch) -> Visit {
   Visit { launch, top: launch.top() }
 }
 
-pub fn Visit.is_over(self) -> Bool { not @top.is_upright() }
+pub fn Visit.is_over(self) -> Bool {
+  // A rim that's 20 mm out and 15 mm up meets the floor at a slope of three in four.
+  claim result == (@top.lean() >= 750)
+
+  not @top.is_upright()
+}
 
 pub fn Visit.points(self) -> Int {
   @fallen.sum() - (if @woke_chinchilla { waking_penalty } else { 0 })

@@ -37,6 +37,14 @@ test "the score is the pins on the floor, less 50 for each waking" (
 }
 
 test "neither the top nor a pin ever gets into a wall" (house: House, launch: Launch) {
+  expect_solid_walls(house, launch)
+}
+
+test "a pin that's swept into the gap behind the nursery's basket isn't squeezed into the wall" {
+  expect_solid_walls(:townhouse, Launch { tip: :needle, spin: :clockwise, aim: -9, throw: 2 })
+}
+
+fn expect_solid_walls(house: House, launch: Launch) {
   var game = Game(house)
   game.launch(launch)
   while game.phase() == :spinning {

@@ -69,6 +69,7 @@ fn Fall.skid(edit self, walls: [Wall]) {
   speed = @velocity.length()
   if speed == 0.0 { return }
   @velocity = @velocity.direction() * max(speed - friction * tick_seconds, 0.0)
+  start = @position
   @position += @velocity * tick_seconds
 
   // A pin is heavier at one end, so it swings round as it slides.
@@ -77,6 +78,11 @@ fn Fall.skid(edit self, walls: [Wall]) {
   if find_contact(walls, @position, lying_radius) is some(contact) {
     @position = contact.point + contact.outward * lying_radius
     @velocity -= contact.outward * (1.5 * min(@velocity.dot(contact.outward), 0.0))
+  }
+
+  // Pushed out of one wall and well into another, it's wedged, and goes no further.
+  if find_contact(walls, @position, lying_radius - 5.0) is not none {
+    (@position, @velocity) = (start, Vector {})
   }
 }
 

@@ -58,3 +58,13 @@ test "the dots show the path for the chosen launch, and go when it's launched" {
   wait(1s)
   expect brightness_at(tab, dot) < 500
 }
+
+test "the arrow's head is on the right for a clockwise spin, and on the left for the other" {
+  (spin, side) = each(("Clockwise", 1.0), ("Counterclockwise", -1.0))
+  tab = open_game()
+  tab.type("Aim", "0")
+  tab.click(spin)
+  wait(500ms)
+  expect brightness_at(tab, project(at(400.0 + side * 49.5, 619.0))) > 700
+  expect brightness_at(tab, project(at(400.0 - side * 49.5, 619.0))) < 600
+}

@@ -91,3 +91,20 @@ test "random clicks and keys never break the page" {
   set_time_limit(120s)
   open_game().run_random_steps(60)
 }
+
+test "an earlier trail still shows after the next launch, though more faintly" {
+  launch = Launch { tip: :cork, aim: 0, throw: 10 }
+  place = project(played(:cottage, [launch]).visits[0].trail[14])
+  tab = open_game()
+  tab.type("Aim", "80")
+  wait(500ms)
+  dust = brightness_at(tab, place)
+  pay_visit(tab, launch)
+  tab.click("Hurry")
+  tab.type("Aim", "80")
+  wait(500ms)
+  fresh = brightness_at(tab, place)
+  tab.click("Launch")
+  wait(500ms)
+  expect fresh + 30 < brightness_at(tab, place) < dust - 30
+}

@@ -1,5 +1,6 @@
 import test_tabs { BrowserTab, css, wait }
 import ./helpers { brightness_at, choose, open_game, pay_visit, sample_game, text_of }
+import ./rules/launch { Launch }
 import ./rules/vector { at }
 
 with test_tabs
@@ -35,6 +36,22 @@ test "a whole game is scored and written up, and can be played again from a clea
   wait(500ms)
   expect figures(tab) == ["0", "1 of 3"] and tab.count(css("li")) == 0
   expect hall_floor.map(place => brightness_at(tab, place)) == dust
+}
+
+test "the chinchilla sleeps on when a top is launched at the other end of the house" {
+  set_time_limit(120s)
+  tab = open_game()
+  tab.click(css(".street button .title", text: "Townhouse"))
+
+  // This leaves a pin skidding toward her basket as the rim comes down.
+  pay_visit(tab, Launch { tip: :cork, aim: 28, throw: 4 })
+  expect figures(tab) == ["170", "2 of 3"]
+
+  pay_visit(tab, Launch { tip: :needle, aim: 82, throw: 8 })
+  expect figures(tab) == ["170", "3 of 3"]
+    and tab.is_visible("The rim is down. That visit scored nothing.")
+  expect text_of(tab, "li:last-child .tally span") == "+5 | +5 | +10 | −20"
+  expect tab.name_of(css("canvas")).ends_with("the chinchilla asleep")
 }
 
 test "a double click launches just one top" {

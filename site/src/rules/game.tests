@@ -1,4 +1,5 @@
 import ./house { find_contact }
+import ./motion { ticks_per_second }
 import ./top { rim_radius }
 
 fn Game.play_out(edit self, launch: Launch) -> List<Event> {
@@ -83,4 +84,59 @@ test "the top follows the path that was foreseen" (house: House, launch: Launch)
   path = game.foresee(launch, 200)
   _ = game.play_out(launch)
   expect path.size == 101 and game.visits[1].trail[..101] == path
+}
+
+// The score after the first of two visits, the pins that the second topples, and the score after
+// it.
+fn two_visits(house: House, first: Launch, second: Launch) -> (Int, List<Int>, Int) {
+  var game = Game(house)
+  _ = game.play_out(first)
+  first_score = game.score()
+  _ = game.play_out(second)
+  (first_score, game.visits[1].fallen, game.score())
+}
+
+test "a pin that was skidding when the rim came down doesn't wake her at the next launch" {
+  expect two_visits(
+    :townhouse,
+    Launch { tip: :cork, aim: 28, throw: 4 },
+    Launch { tip: :needle, aim: 82, throw: 8 },
+  ) == (170, [5, 5, 10, -20], 170)
+  expect two_visits(
+    :cottage,
+    Launch { tip: :bead, aim: 76, throw: 1 },
+    Launch { tip: :needle, spin: :counterclockwise, aim: -54, throw: 4 },
+  ) == (140, [10, 10, 25, 25], 210)
+}
+
+test "a pin that was skidding when the rim came down topples no other at the next launch" {
+  expect two_visits(
+    :manor,
+    Launch { tip: :cork, aim: 53, throw: 9 },
+    Launch { tip: :bead, spin: :counterclockwise, aim: 76, throw: 8 },
+  ) == (200, [10, 10, 15, -10, 25], 250)
+  expect two_visits(
+    :townhouse,
+    Launch { tip: :cork, aim: 20, throw: 2 },
+    Launch { tip: :needle, aim: -5, throw: 3 },
+  ) == (110, [10, 10, 10, 5], 145)
+}
+
+fn Game.lying_in(self, room: Str) -> List<Vector> {
+  places = @rack.pins.filter(pin => pin.is_down()).map(pin => pin.position())
+  places.filter(place => @plan.room_at(place)?.name == room)
+}
+
+test "the pins that lie in the study are still there a second after the next launch" {
+  launch = Launch { aim: 28 }
+  var game = Game(:cottage)
+  _ = game.play_out(launch)
+  places = game.lying_in("Study")
+  game.launch(launch)
+  for _ in 0..ticks_per_second { _ = game.step() }
+  expect places.size >= 2 and game.lying_in("Study") == places
+
+  while game.phase() == :spinning { _ = game.step() }
+  _ = game.play_out(launch)
+  expect game.visits.map(visit => visit.points()) == [70, 25, 0]
 }

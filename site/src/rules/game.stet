@@ -21,6 +21,8 @@ pub type Game {
   claim @visits.size <= visits_in_a_game
   // Only one top spins at a time.
   claim every i in 1..@visits.size { @visits[i - 1].is_over() }
+  // Between visits every pin is still, so a top finds nothing on the move when it's launched.
+  claim if @visits.all(visit => visit.is_over()) { @rack.pins.all(pin => pin.is_still()) }
   // The visits' own lists of pins add up to just what's lying on the floor.
   claim @visits.sum(visit => visit.fallen.sum()) == @rack.points
 

@@ -1,5 +1,6 @@
-import ./house { find_contact }
+import ./house { basket_radius, find_contact }
 import ./motion { ticks_per_second }
+import ./pins { lying_radius }
 import ./top { rim_radius }
 
 fn Game.play_out(edit self, launch: Launch) -> List<Event> {
@@ -84,6 +85,45 @@ test "the top follows the path that was foreseen" (house: House, launch: Launch)
   path = game.foresee(launch, 200)
   _ = game.play_out(launch)
   expect path.size == 101 and game.visits[1].trail[..101] == path
+}
+
+test "all that moves, falls or wakes in a visit was set going by its own top" (
+  house: House,
+  launches: [Launch; 3],
+) {
+  var game = Game(house)
+  for launch in launches { game.expect_own_doing(launch) }
+}
+
+// Plays a visit, and traces the first change in each pin, and any waking, back to the top.
+fn Game.expect_own_doing(edit self, launch: Launch) {
+  at_launch = copy @rack.pins
+  var set_going = List<Int>()
+  @launch(launch)
+  while @phase() == :spinning {
+    events = @step()
+    for i, pin in @rack.pins {
+      was = at_launch[i]
+      if set_going.has(i) or pin == was { continue }
+      expect @is_top_at(was.position(), was.radius())
+        or (not was.is_down() and @is_any_pin_at(set_going, was.position(), was.radius()))
+      set_going.push(i)
+    }
+
+    if events.has(:chinchilla_woke) {
+      expect @is_top_at(@plan.basket, basket_radius)
+        or @is_any_pin_at(set_going, @plan.basket, basket_radius)
+    }
+  }
+}
+
+// After touching something, the top may be pushed a few millimeters by a wall in the same tick.
+fn Game.is_top_at(self, center: Vector, radius: F64) -> Bool {
+  @visits[@visits.size - 1].position.distance_to(center) < radius + F64(rim_radius) + 6.0
+}
+
+fn Game.is_any_pin_at(self, indexes: [Int], center: Vector, radius: F64) -> Bool {
+  indexes.any(i => @rack.pins[i].position().distance_to(center) < radius + lying_radius + 1.0)
 }
 
 // The score after the first of two visits, the pins that the second topples, and the score after

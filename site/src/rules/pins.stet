@@ -20,6 +20,11 @@ pub data Pin { spot: Spot, fall: Fall? = none }
 
 pub fn Pin.is_down(self) -> Bool { @fall is not none }
 
+// It's standing, or lying with no speed left to carry it anywhere.
+pub spec fn Pin.is_still(self) -> Bool {
+  if @fall is some(fall) { fall.velocity == Vector {} } else { true }
+}
+
 pub type Rack { pub readonly pins: List<Pin>, pub readonly points: Int }
   // Each pin that's down has counted once, and no pin that's standing has counted at all.
   claim @points == @pins.sum(pin => if pin.is_down() { pin.spot.value } else { 0 })
@@ -59,6 +64,7 @@ pub fn Rack.knock(edit self, index: Int, velocity: Vector, tick: Int) -> Bool {
 // Moves the fallen pins on by one tick.
 pub fn Rack.skid(edit self, walls: [Wall]) {
   claim @follows(old self) and @points == old @points
+  claim every i, pin in old @pins { if pin.is_still() { identical(@pins[i], pin) } }
 
   for edit pin in @pins {
     if edit pin.fall is some(fall) { fall.skid(walls) }
@@ -94,6 +100,8 @@ pub fn Pin.radius(self) -> F64 {
 
 // Whether this pin is skidding into something round, fast enough to matter.
 pub fn Pin.crashes_into(self, center: Vector, radius: F64) -> Bool {
+  claim if @is_still() { not result }
+
   fall = @fall else return false
   fall.velocity.length() > harmless_speed
     and fall.position.distance_to(center) < radius + lying_radius + 0.5

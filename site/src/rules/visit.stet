@@ -2,7 +2,7 @@
 import ./house { Plan, Wall, basket_radius, doorstep, find_contact }
 import ./launch { Launch }
 import ./motion { Normal, Velocity, tick_seconds, ticks_per_second }
-import ./pins { Rack }
+import ./pins { Rack, lying_radius }
 import ./top { Top, full_energy, least_wear, rim_height, rim_radius }
 import ./vector { Vector, from_angle }
 
@@ -115,6 +115,12 @@ fn Visit.wanted_velocity(self) -> Velocity {
 
 // A pin is knocked by the top or by another pin. The top sweeps aside one that's already down.
 fn Visit.meet_pin(edit self, index: Int, edit rack: Rack, clock: Int, edit events: List<Event>) {
+  // A pin that's lying down is only ever set going by the top's own rim.
+  claim every i, pin in old rack.pins {
+    gap = (pin.position() - @position).length()
+    if pin.is_down() and gap >= F64(rim_radius) + lying_radius { identical(rack.pins[i], pin) }
+  }
+
   pin = rack.pins[index]
   (spot, away) = (pin.spot, pin.position() - @position)
   is_touching = away.length() < F64(rim_radius) + pin.radius()

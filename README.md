@@ -29,8 +29,9 @@ All the rest is only tested: that nothing gets through a wall, that further room
 
 ## What the brief left open
 
-- A game is three visits. Fallen pins stay down, and a later top sweeps them aside for no points.
-- A skidding pin can knock down another, which counts as usual. Pins stop where they are when the turn ends.
+- A game is three visits, and fallen pins stay down.
+- A skidding pin can knock down another, which counts as usual.
+- When the rim touches the floor, each fallen pin stops just where it is, however fast it was going. It stays there until a later top touches it and sweeps it aside. That's worth no points in itself, but any pin that it then topples counts for the later visit, and so does waking the chinchilla.
 - The chinchilla wakes if the top or a skidding pin bumps her basket. That costs 50, at most once in a visit. It doesn't end the turn, since only the rim does that, and she's asleep again at the next launch.
 - Furniture and the basket kick like walls. Pins don't kick.
 - A harder throw leaves less spin.

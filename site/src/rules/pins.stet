@@ -64,10 +64,24 @@ pub fn Rack.knock(edit self, index: Int, velocity: Vector, tick: Int) -> Bool {
 // Moves the fallen pins on by one tick.
 pub fn Rack.skid(edit self, walls: [Wall]) {
   claim @follows(old self) and @points == old @points
-  claim every i, pin in old @pins { if pin.is_still() { identical(@pins[i], pin) } }
+  claim every i, pin in old @pins {
+    if pin.is_still() { identical(@pins[i], pin) }
+  }
 
   for edit pin in @pins {
     if edit pin.fall is some(fall) { fall.skid(walls) }
+  }
+}
+
+// Stops each pin just where it is, however fast it was going.
+pub fn Rack.halt(edit self) {
+  claim @follows(old self) and @points == old @points
+  claim every i, pin in @pins {
+    pin.is_still() and identical(pin.position(), (old @pins)[i].position())
+  }
+
+  for edit pin in @pins {
+    if edit pin.fall is some(fall) { fall.velocity = Vector {} }
   }
 }
 

@@ -94,7 +94,11 @@ pub fn Visit.step(
   @listen_at(plan.basket, rack, edit events)
   @brush_walls(walls, edit events)
   @leave_trail(plan)
-  if @is_over() { events.push(:rim_down) }
+  if @is_over() {
+    rack.halt()
+    events.push(:rim_down)
+  }
+
   events
 }
 

@@ -79,12 +79,13 @@ test "in a real house, every kick goes the way that the rim is turning" (
   }
 }
 
-test "the top follows the path that was foreseen" (house: House, launch: Launch) {
+test "the top follows the path that was foreseen" (house: House, launches: [Launch; 3]) {
   var game = Game(house)
-  _ = game.play_out(Launch {})
-  path = game.foresee(launch, 200)
-  _ = game.play_out(launch)
-  expect path.size == 101 and game.visits[1].trail[..101] == path
+  for i, launch in launches {
+    path = game.foresee(launch, 200)
+    _ = game.play_out(launch)
+    expect path.size == 101 and game.visits[i].trail[..101] == path
+  }
 }
 
 test "all that moves, falls or wakes in a visit was set going by its own top" (

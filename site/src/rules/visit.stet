@@ -81,6 +81,11 @@ pub fn Visit.step(
   claim rack.follows(old rack)
   claim @fallen.sum() - (old @fallen).sum() == rack.points - old rack.points
 
+  // A pin has to be set going before it moves.
+  claim every i, pin in old rack.pins {
+    if pin.is_still() { identical(rack.pins[i].position(), pin.position()) }
+  }
+
   var events = List<Event>()
   @top.walk(@wanted_velocity())
   @ticks += 1
@@ -90,7 +95,14 @@ pub fn Visit.step(
   @swerve *= 1.0 - 1.6 * tick_seconds
 
   rack.skid(walls)
-  for index in 0..rack.pins.size { @meet_pin(index, edit rack, clock, edit events) }
+  for index in 0..rack.pins.size {
+    invariant every i, pin in old rack.pins {
+      if pin.is_still() { identical(rack.pins[i].position(), pin.position()) }
+    }
+
+    @meet_pin(index, edit rack, clock, edit events)
+  }
+
   @listen_at(plan.basket, rack, edit events)
   @brush_walls(walls, edit events)
   @leave_trail(plan)

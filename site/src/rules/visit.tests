@@ -65,6 +65,23 @@ test "a pin that skids into the basket wakes her too" {
   expect visit.points() == -45
 }
 
+test "a later top sweeps a halted pin aside, and answers for what that topples or wakes" {
+  (basket, points) = each((far_corner, 50), (at(400.0, 450.0), 0))
+  plan = barn(
+    [Spot { position: at(400.0, 590.0), value: 5 }, Spot { position: at(398.0, 520.0), value: 50 }],
+    basket,
+  )
+
+  var rack = Rack(plan.spots), visit = Visit(straight_ahead)
+  _ = rack.knock(0, at(300.0, 0.0), 0)
+  rack.halt()
+  for tick in 0..23 { _ = visit.step(plan, plan.obstacles(), edit rack, tick) }
+
+  // The top itself hasn't yet reached the second pin, or the basket behind it.
+  expect visit.position.y > 520.0 + 29.0
+  expect visit.fallen == [50] and visit.points() == points
+}
+
 test "a cork top crawls along a wall, keeping it on the side that it spins toward" {
   (spin, aim, way) = each((Spin.clockwise, 85, 1.0), (Spin.counterclockwise, -85, -1.0))
 

@@ -21,11 +21,12 @@ The top's speed and energy are whole numbers, so these proofs are exact. They co
 | A wall's kick follows the spin | Every brush with a wall gives some kick, in the direction that the spin would roll the top. The spin never reverses | Noticing the brush, which way the wall faces, and how hard the kick is |
 | The kick is paid for out of the top's energy | The spin loses more energy than the kick adds to a plain bounce. The top's whole energy falls at every brush and in every tick | |
 | The turn ends when the rim touches the floor | A visit is over just when the top leans far enough for that, which is within a minute of the game's time. With less spin it never leans less. After that, nothing moves or scores until the next launch | That the top is drawn at that angle |
+| A visit wins or loses points only for what its own top set going | Every pin is still between visits, and at each launch. A still pin crashes into nothing, and a tick that finds a pin still leaves it in the same place | That, over a whole visit, a lying pin stays still until the top touches it, and that each fall and each waking traces back to that top |
 | The player can only watch | A launch changes nothing while a top is spinning, or after the third | That the controls are locked, and that hurrying and the frame rate don't change the result |
 
 It's also proved that entering a score never lowers a house's best, or changes another house's.
 
-All the rest is only tested: that nothing gets through a wall, that further rooms have better pins, that three stars can be earned in each house, and what the page shows and saves. The tests play the sounds, but nobody has listened to them.
+All the rest is only tested: that nothing gets through a wall, that the dots match the path, that further rooms have better pins, that three stars can be earned in each house, and what the page shows and saves. The tests play the sounds, but nobody has listened to them.
 
 ## What the brief left open
 

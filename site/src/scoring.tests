@@ -43,7 +43,7 @@ test "the chinchilla sleeps on when a top is launched at the other end of the ho
   tab = open_game()
   tab.click(css(".street button .title", text: "Townhouse"))
 
-  // This leaves a pin skidding toward her basket as the rim comes down.
+  // This leaves a pin skidding beside her basket as the rim comes down.
   pay_visit(tab, Launch { tip: :cork, aim: 28, throw: 4 })
   expect figures(tab) == ["170", "2 of 3"]
 

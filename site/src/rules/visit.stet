@@ -104,7 +104,7 @@ pub fn Visit.step(
   }
 
   @listen_at(plan.basket, rack, edit events)
-  @brush_walls(walls, edit events)
+  @brush_walls(walls, plan.basket, edit events)
   @leave_trail(plan)
   if @is_over() {
     rack.halt()
@@ -154,20 +154,29 @@ fn Visit.shove(self, direction: Vector) -> Vector {
 
 // The chinchilla wakes if the top or a skidding pin bumps her basket.
 fn Visit.listen_at(edit self, basket: Vector, rack: Rack, edit events: List<Event>) {
-  is_bumped = @position.distance_to(basket) < basket_radius + F64(rim_radius)
-    or rack.pins.any(pin => pin.crashes_into(basket, basket_radius))
+  is_bumped = @is_against(basket) or rack.pins.any(pin => pin.crashes_into(basket, basket_radius))
+  if is_bumped { @wake_chinchilla(edit events) }
+}
 
-  if is_bumped and not @woke_chinchilla {
-    @woke_chinchilla = true
-    events.push(:chinchilla_woke)
-  }
+fn Visit.is_against(self, basket: Vector) -> Bool {
+  @position.distance_to(basket) < basket_radius + F64(rim_radius)
+}
+
+fn Visit.wake_chinchilla(edit self, edit events: List<Event>) {
+  if @woke_chinchilla { return }
+  @woke_chinchilla = true
+  events.push(:chinchilla_woke)
 }
 
 // In a corner, the top can meet two walls in one tick.
-fn Visit.brush_walls(edit self, walls: [Wall], edit events: List<Event>) {
+fn Visit.brush_walls(edit self, walls: [Wall], basket: Vector, edit events: List<Event>) {
   for _ in 0..2 {
     contact = find_contact(walls, @position, F64(rim_radius)) else return
     @position = contact.point + contact.outward * F64(rim_radius)
+
+    // A wall can push the top into the basket, which may then push it out again in the same tick.
+    if @is_against(basket) { @wake_chinchilla(edit events) }
+
     normal = Normal.facing(contact.outward)
     if @top.is_upright() and @top.velocity.approach(normal) > 0 {
       kick = @top.brush_wall(normal) * @top.spin.sign

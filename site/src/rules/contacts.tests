@@ -4,10 +4,16 @@ import ./game { Game }
 import ./house { Plan }
 import ./houses { House }
 import ./launch { Launch }
+import ./pins { Pin }
+import ./vector { Vector }
 import ./visit { Event, Visit }
 
 const top_radius = 20.0
 const basket_radius = 40.0
+const lying_radius = 15.0
+
+// A pin does harm above 45 mm a second, and loses 3.5 in a tick.
+const harmful_speed = 48.5
 
 // Something that a wall has pushed out of itself ends up no further off than this.
 const hair = 1e-9
@@ -18,8 +24,10 @@ fn watch(house: House, launches: [Launch]) -> Game {
   for i, launch in launches {
     game.launch(launch)
     while game.phase() == :spinning {
+      pins = copy game.rack.pins
       events = game.step()
       expect_top_heard(plan, game.visits[i], events)
+      expect_pins_heard(plan, pins, game.visits[i])
     }
   }
 
@@ -35,6 +43,19 @@ fn expect_top_heard(plan: Plan, visit: Visit, events: [Event]) {
   if is_against_basket or was_kicked_by_it { expect visit.woke_chinchilla }
 }
 
+// Whether a pin's speed will carry it into something round in the next tick, hard enough to matter.
+fn is_about_to_hit(pin: Pin, center: Vector, radius: F64) -> Bool {
+  fall = pin.fall else return false
+  fall.velocity.length() > harmful_speed
+    and (fall.position + fall.velocity / 120.0).distance_to(center) < radius + lying_radius
+}
+
+fn expect_pins_heard(plan: Plan, before: [Pin], visit: Visit) {
+  if before.any(pin => is_about_to_hit(pin, plan.basket, basket_radius)) {
+    expect visit.woke_chinchilla
+  }
+}
+
 test "every bump of the basket wakes the chinchilla" (house: House, launches: [Launch; 3]) {
   set_time_limit(120s)
   _ = watch(house, launches)
@@ -47,4 +68,9 @@ test "a top that a wall pushes into the basket wakes her" {
   )
 
   expect watch(:cottage, [launch]).is_chinchilla_awake()
+}
+
+test "a pin that bounces slowly off the basket wakes her, since it came in fast" {
+  launch = Launch { tip: :cork, spin: :counterclockwise, aim: -41, throw: 7 }
+  expect watch(:manor, [launch]).is_chinchilla_awake()
 }

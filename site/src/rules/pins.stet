@@ -85,16 +85,20 @@ pub fn Rack.halt(edit self) {
   }
 }
 
-fn Fall.skid(edit self, walls: [Wall]) {
+// One tick across an open floor.
+fn Fall.slide(edit self) {
   speed = @velocity.length()
-  if speed == 0.0 { return }
   @velocity = @velocity.direction() * max(speed - friction * tick_seconds, 0.0)
-  start = @position
   @position += @velocity * tick_seconds
 
   // A pin is heavier at one end, so it swings round as it slides.
   @heading += speed * tick_seconds / 70.0
+}
 
+fn Fall.skid(edit self, walls: [Wall]) {
+  if @velocity.length() == 0.0 { return }
+  start = @position
+  @slide()
   if find_contact(walls, @position, lying_radius) is some(contact) {
     @position = contact.point + contact.outward * lying_radius
     @velocity -= contact.outward * (1.5 * min(@velocity.dot(contact.outward), 0.0))
@@ -117,8 +121,23 @@ pub fn Pin.crashes_into(self, center: Vector, radius: F64) -> Bool {
   claim if @is_still() { not result }
 
   fall = @fall else return false
-  fall.velocity.length() > harmless_speed
-    and fall.position.distance_to(center) < radius + lying_radius + 0.5
+  fall.crashes_into(center, radius)
+}
+
+// Whether the next tick will carry it into something round. This has to be asked beforehand of a
+// thing that it bounces off, since a bounce takes away much of its speed.
+pub fn Pin.is_about_to_crash_into(self, center: Vector, radius: F64) -> Bool {
+  claim if @is_still() { not result }
+
+  var fall = @fall else return false
+  if fall.velocity.length() == 0.0 { return false }
+  fall.slide()
+  fall.crashes_into(center, radius)
+}
+
+fn Fall.crashes_into(self, center: Vector, radius: F64) -> Bool {
+  @velocity.length() > harmless_speed
+    and @position.distance_to(center) < radius + lying_radius + 0.5
 }
 
 // The velocity that a skidding pin gives to the standing pin at `index`, if one has run into it.

@@ -94,6 +94,10 @@ pub fn Visit.step(
   @wobble += F64(@top.spin.sign) * @wobble_rate() * tick_seconds
   @swerve *= 1.0 - 1.6 * tick_seconds
 
+  if rack.pins.any(pin => pin.is_about_to_crash_into(plan.basket, basket_radius)) {
+    @wake_chinchilla(edit events)
+  }
+
   rack.skid(walls)
   for index in 0..rack.pins.size {
     invariant every i, pin in old rack.pins {

@@ -65,6 +65,30 @@ test "a pin that skids into the basket wakes her too" {
   expect visit.points() == -45
 }
 
+// Whether she hears a pin that sets off at `speed` from `gap` millimeters in front of her basket.
+// The top stays far away.
+fn hears_pin(gap: F64, speed: F64) -> Bool {
+  basket = at(200.0, 200.0)
+  plan = barn([Spot { position: basket + at(0.0, 55.0 + gap), value: 5 }], basket)
+  walls = plan.obstacles()
+  var rack = Rack(plan.spots), visit = Visit(straight_ahead)
+  _ = rack.knock(0, at(0.0, -speed), 0)
+  for tick in 0..12 { _ = visit.step(plan, walls, edit rack, tick) }
+  visit.woke_chinchilla
+}
+
+// The basket gives back half of a pin's speed, so most of these leave it at a harmless one.
+test "a pin wakes her by the speed that it arrives at, at whatever point in a tick that is" {
+  for speed in 60..130 by 5 {
+    for hundredths in 1..120 { expect hears_pin(F64(hundredths) / 100.0, F64(speed)) }
+  }
+}
+
+test "a pin that only drifts against the basket leaves her asleep" {
+  expect not hears_pin(0.2, 48.0)
+  expect hears_pin(0.2, 49.0)
+}
+
 test "a later top sweeps a halted pin aside, and answers for what that topples or wakes" {
   (basket, points) = each((far_corner, 50), (at(400.0, 450.0), 0))
   plan = barn(

@@ -103,6 +103,10 @@ pub data Contact { point: Vector, outward: Vector }
 // The contact with the wall that a disc is deepest in. Where two walls meet in a line, the other
 // would seem to face askew.
 pub fn find_contact(walls: [Wall], center: Vector, radius: F64) -> Contact? {
+  // No wall is overlooked, unless the disc is in it by a millionth of a millimeter or less.
+  claim if any wall in walls { wall.gap_to(center) < radius - 1e-6 } { result is not none }
+  claim if every wall in walls { wall.gap_to(center) >= radius - 1e-6 } { result is none }
+
   wall = try walls.min_by(wall => wall.gap_to(center))
   if wall.gap_to(center) >= radius - 1e-6 { return none }
   nearest = wall.nearest_point(center)

@@ -58,7 +58,8 @@ test "the chinchilla sleeps in one of the furthest rooms" {
 test "pins stand clear of the walls, the doorstep and each other" {
   plan = each(House.all).plan()
   for spot in plan.spots {
-    expect find_contact(plan.obstacles(), spot.position, 40.0) is none
+    // There's room for a whole top between a wall and a pin's edge, so it never touches both.
+    expect find_contact(plan.obstacles(), spot.position, 40.0 + 9.0) is none
     expect spot.position.distance_to(doorstep) > 80.0
     expect plan.spots.count(other => other.position.distance_to(spot.position) < 50.0) == 1
   }

@@ -36,6 +36,9 @@ pub fn Velocity.rebounded(self, normal: Normal, bounce: Percent) -> Velocity {
   claim result.energy() <= @energy()
   claim result.slide(normal) == @slide(normal)
 
+  // Rounding may leave it closing on the surface, but at less than a millimeter a second.
+  claim result.approach(normal) < normal.length_squared()
+
   approach = max(@approach(normal), 0)
   push = approach * (100 + bounce) / 100 / normal.length_squared()
   Velocity { x: @x + push * normal.x, y: @y + push * normal.y }

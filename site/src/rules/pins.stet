@@ -68,6 +68,10 @@ pub fn Rack.skid(edit self, walls: [Wall]) {
     if pin.is_still() { identical(@pins[i], pin) }
   }
 
+  claim every i, pin in old @pins {
+    @pins[i].is_down() == pin.is_down() and identical(@pins[i].spot, pin.spot)
+  }
+
   for edit pin in @pins {
     if edit pin.fall is some(fall) { fall.skid(walls) }
   }

@@ -117,6 +117,9 @@ pub fn Top.brush_wall(edit self, normal: Normal) -> Int {
   // So a wall never winds a top up, or turns its spin around.
   claim @energy() < old @energy() and @spin == old @spin
 
+  // It comes away from the wall just as a plain bounce would.
+  claim @velocity.approach(normal) == plain_bounce.approach(normal)
+
   bounced = @velocity.rebounded(normal, @tip.bounce)
   var kick = @full_kick(normal)
   if @kick_price(bounced, normal, kick) > @spin_energy { kick = 1 }

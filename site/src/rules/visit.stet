@@ -2,7 +2,7 @@
 import ./house { Plan, Wall, basket_radius, doorstep, find_contact }
 import ./launch { Launch }
 import ./motion { Normal, Velocity, tick_seconds, ticks_per_second }
-import ./pins { Rack, lying_radius }
+import ./pins { Pin, Rack, lying_radius }
 import ./top { Top, full_energy, least_wear, rim_height, rim_radius }
 import ./vector { Vector, from_angle }
 
@@ -86,27 +86,22 @@ pub fn Visit.step(
     if pin.is_still() { identical(rack.pins[i].position(), pin.position()) }
   }
 
-  var events = List<Event>()
-  @top.walk(@wanted_velocity())
-  @ticks += 1
-  @last_tick = clock
-  @position += @top.velocity.vector() * tick_seconds
-  @wobble += F64(@top.spin.sign) * @wobble_rate() * tick_seconds
-  @swerve *= 1.0 - 1.6 * tick_seconds
+  // The top ends the tick with the kick of each wall that it ran into, and with no other. Toppling
+  // a pin would deflect it too, but no pin stands that near a wall.
+  spec rolled = (old self).rolled()
+  claim if not (old rack).pins.any(pin => rolled.course().topples(pin)) {
+    identical(@course(), rolled.course().after_wall(walls).after_wall(walls))
+  }
 
+  var events = List<Event>()
+  @roll()
+  @last_tick = clock
   if rack.pins.any(pin => pin.is_about_to_crash_into(plan.basket, basket_radius)) {
     @wake_chinchilla(edit events)
   }
 
   rack.skid(walls)
-  for index in 0..rack.pins.size {
-    invariant every i, pin in old rack.pins {
-      if pin.is_still() { identical(rack.pins[i].position(), pin.position()) }
-    }
-
-    @meet_pin(index, edit rack, clock, edit events)
-  }
-
+  @meet_pins(edit rack, clock, edit events)
   @listen_at(plan.basket, rack, edit events)
   @brush_walls(walls, plan.basket, edit events)
   @leave_trail(plan)
@@ -116,6 +111,17 @@ pub fn Visit.step(
   }
 
   events
+}
+
+// Carries the top across an open floor for one tick.
+fn Visit.roll(edit self) {
+  require not @is_over()
+
+  @top.walk(@wanted_velocity())
+  @ticks += 1
+  @position += @top.velocity.vector() * tick_seconds
+  @wobble += F64(@top.spin.sign) * @wobble_rate() * tick_seconds
+  @swerve *= 1.0 - 1.6 * tick_seconds
 }
 
 // In radians a second. As with a real top, the wobble quickens as the spin slows.
@@ -133,6 +139,31 @@ fn Visit.wanted_velocity(self) -> Velocity {
   Velocity.from_vector(velocity + (amble + curve + sway) * tick_seconds)
 }
 
+fn Visit.meet_pins(edit self, edit rack: Rack, clock: Int, edit events: List<Event>) {
+  claim identical(self, Visit { ..old self, top: @top, fallen: @fallen })
+  claim @top.energy() <= old @top.energy() and @top.spin_energy == old @top.spin_energy
+  claim if not (old rack).pins.any(pin => (old @course()).topples(pin)) {
+    identical(@top, old @top)
+  }
+
+  claim rack.follows(old rack)
+  claim @fallen.sum() - (old @fallen).sum() == rack.points - old rack.points
+  claim every i, pin in old rack.pins { identical(rack.pins[i].position(), pin.position()) }
+
+  for index in 0..rack.pins.size {
+    invariant identical(self, Visit { ..old self, top: @top, fallen: @fallen })
+    invariant if not (old rack).pins.any(pin => (old @course()).topples(pin)) {
+      identical(@top, old @top)
+    }
+
+    invariant rack.follows(old rack)
+    invariant every i, pin in old rack.pins { identical(rack.pins[i].position(), pin.position()) }
+    invariant every i in index..rack.pins.size { identical(rack.pins[i], (old rack).pins[i]) }
+
+    @meet_pin(index, edit rack, clock, edit events)
+  }
+}
+
 // A pin is knocked by the top or by another pin. The top sweeps aside one that's already down.
 fn Visit.meet_pin(edit self, index: Int, edit rack: Rack, clock: Int, edit events: List<Event>) {
   // A pin that's lying down is only ever set going by the top's own rim.
@@ -140,6 +171,11 @@ fn Visit.meet_pin(edit self, index: Int, edit rack: Rack, clock: Int, edit event
     gap = (pin.position() - @position).length()
     if pin.is_down() and gap >= F64(rim_radius) + lying_radius { identical(rack.pins[i], pin) }
   }
+
+  claim identical(self, Visit { ..old self, top: @top, fallen: @fallen })
+  claim identical(rack.pins[index].position(), (old rack).pins[index].position())
+  claim if not (old @course()).topples((old rack).pins[index]) { identical(@top, old @top) }
+  claim every i, pin in old rack.pins { i == index or identical(rack.pins[i], pin) }
 
   pin = rack.pins[index]
   (spot, away) = (pin.spot, pin.position() - @position)
@@ -174,6 +210,10 @@ fn Visit.wake_chinchilla(edit self, edit events: List<Event>) {
 
 // In a corner, the top can meet two walls in one tick.
 fn Visit.brush_walls(edit self, walls: [Wall], basket: Vector, edit events: List<Event>) {
+  claim identical(@course(), (old @course()).after_wall(walls).after_wall(walls))
+  claim @top.energy() <= old @top.energy() and @top.spin_energy <= old @top.spin_energy
+  claim @ticks == old @ticks and @fallen == old @fallen
+
   for _ in 0..2 {
     contact = find_contact(walls, @position, F64(rim_radius)) else return
     @position = contact.point + contact.outward * F64(rim_radius)
@@ -196,4 +236,34 @@ fn Visit.leave_trail(edit self, plan: Plan) {
   if @ticks % 2 == 0 or @is_over() { @trail.push(@tip_position()) }
   room = plan.room_at(@position) else return
   if not @rooms.has(room.name) { @rooms.push(room.name) }
+}
+
+// The rest is only for claims and tests, which measure a tick against it.
+
+// Where a tick would leave the top, if it met nothing.
+fn Visit.rolled(self) -> Visit {
+  require not @is_over()
+
+  var visit = Visit { ..self, trail: [] }
+  visit.roll()
+  visit
+}
+
+// A top, and where it is.
+data Course { top: Top, position: Vector }
+
+fn Visit.course(self) -> Course { Course { top: @top, position: @position } }
+
+// The rim's 20 mm reach a standing pin's 9.
+spec fn Course.topples(self, pin: Pin) -> Bool {
+  not pin.is_down() and (pin.spot.position - @position).length() < 29.0
+}
+
+// A wall pushes the top out of itself, and kicks it unless it's already leaving or its rim is down.
+fn Course.after_wall(self, walls: [Wall]) -> Course {
+  contact = find_contact(walls, @position, 20.0) else return self
+  normal = Normal.facing(contact.outward)
+  var top = @top
+  if top.is_upright() and top.velocity.approach(normal) > 0 { _ = top.brush_wall(normal) }
+  Course { top, position: contact.point + contact.outward * 20.0 }
 }

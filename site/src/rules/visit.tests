@@ -1,4 +1,5 @@
 import ./house { Room, Spot, depth, width }
+import ./houses { House }
 import ./top { Spin }
 import ./vector { at }
 
@@ -118,6 +119,66 @@ test "a cork top crawls along a wall, keeping it on the side that it spins towar
   })
 
   expect touches.size >= 3 and touches == touches.sorted().reversed()
+}
+
+// The way out of a wall from `center`, and how far the rim is inside it. This is worked out afresh,
+// with none of the game's own geometry.
+fn overlap(wall: Wall, center: Vector) -> (Vector, F64) {
+  // Every wall runs along one of the axes.
+  away = center - at(
+    center.x.clamp(min(wall.from.x, wall.to.x), max(wall.from.x, wall.to.x)),
+    center.y.clamp(min(wall.from.y, wall.to.y), max(wall.from.y, wall.to.y)),
+  )
+
+  distance = (away.x * away.x + away.y * away.y).sqrt()
+  (away / distance, wall.radius + 20.0 - distance)
+}
+
+// Follows a top from where it `rolled` to, through the walls that it's in, and expects it to come
+// away as `visit` did. Only each kick's strength is taken from the events.
+fn expect_kicks(walls: [Wall], rolled: Visit, visit: Visit, events: [Event]) {
+  kicks = events.filter_map(event => if event is :kick(_, push) { some(push) } else { none })
+  var center = rolled.position, velocity = rolled.top.velocity.vector(), brushes = 0
+  for _ in 0..2 {
+    deepest = walls.max_by(wall => overlap(wall, center).1) else panic("a house has walls")
+    (outward, inside) = overlap(deepest, center)
+    if inside <= 1e-6 { break }
+    center += outward * inside
+    approach = -velocity.dot(outward)
+
+    // The game rounds the way that a wall faces, so this is too near to call.
+    if approach.abs() < 1.0 { return }
+    if approach < 0.0 or rolled.is_over() { continue }
+
+    // A clockwise wheel rolls to the right along a wall that faces up the screen.
+    rolls = at(-outward.y, outward.x) * (if visit.launch.spin == :clockwise { 1.0 } else { -1.0 })
+    kick = kicks.get(brushes) else panic("a wall gave no kick")
+    expect kick.dot(rolls) > 0.99
+    velocity += outward * (approach * F64(100 + visit.top.tip.bounce) / 100.0)
+      + rolls * kick.length()
+    brushes += 1
+  }
+
+  expect kicks.size == brushes and visit.position.distance_to(center) < 1e-6
+  expect (visit.top.spin_energy < rolled.top.spin_energy) == (brushes > 0)
+  if not events.any(event => event is :pin_fell(_, _)) {
+    expect visit.top.velocity.vector().distance_to(velocity) <= 2.0 * F64(brushes)
+  }
+}
+
+test "in a real house, each wall that the top runs into bounces it, and kicks it the way it spins" (
+  house: House,
+  launch: Launch,
+) {
+  set_time_limit(120s)
+  plan = house.plan()
+  walls = plan.obstacles()
+  var visit = Visit(launch), rack = Rack(plan.spots)
+  while not visit.is_over() {
+    rolled = visit.rolled()
+    events = visit.step(plan, walls, edit rack, visit.ticks)
+    expect_kicks(walls, rolled, visit, events)
+  }
 }
 
 test "the trail runs unbroken from the doorstep to where the tip stops" {

@@ -10,6 +10,7 @@ import ./visit { Event, Visit }
 
 const top_radius = 20.0
 const basket_radius = 40.0
+const standing_radius = 9.0
 const lying_radius = 15.0
 
 // A pin does harm above 45 mm a second, and loses 3.5 in a tick.
@@ -28,6 +29,7 @@ fn watch(house: House, launches: [Launch]) -> Game {
       events = game.step()
       expect_top_heard(plan, game.visits[i], events)
       expect_pins_heard(plan, pins, game.visits[i])
+      expect_touched_pins_down(pins, game.rack.pins, game.visits[i])
     }
   }
 
@@ -56,7 +58,25 @@ fn expect_pins_heard(plan: Plan, before: [Pin], visit: Visit) {
   }
 }
 
-test "every bump of the basket wakes the chinchilla" (house: House, launches: [Launch; 3]) {
+fn expect_touched_pins_down(before: [Pin], after: [Pin], visit: Visit) {
+  skidding = before.filter(pin => pin.fall is some(fall) and fall.velocity != Vector {})
+  for pin in after {
+    if pin.is_down() { continue }
+    place = pin.spot.position
+    expect visit.position.distance_to(place) >= top_radius + standing_radius
+
+    // The top may turn a pin aside just as it arrives, though only if it's about that near too.
+    if skidding.any(other => is_about_to_hit(other, place, standing_radius)) {
+      expect visit.position.distance_to(place)
+        < top_radius + 2.0 * lying_radius + standing_radius + 1.0
+    }
+  }
+}
+
+test "every pin that's touched falls, and every bump of the basket wakes the chinchilla" (
+  house: House,
+  launches: [Launch; 3],
+) {
   set_time_limit(120s)
   _ = watch(house, launches)
 }

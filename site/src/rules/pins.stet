@@ -43,6 +43,15 @@ pub spec fn Rack.follows(self, earlier: Rack) -> Bool {
   }
 }
 
+// Another pin is near enough to crash into this one, which takes 15 + 9 + 0.5 mm.
+pub spec fn Rack.has_other_pin_at(self, index: Int) -> Bool {
+  require 0 <= index < @pins.size
+
+  any i, other in @pins {
+    i != index and other.position().distance_to(@pins[index].position()) < 24.5
+  }
+}
+
 // Sends a pin skidding. Returns true if it was standing, and so has only now counted.
 pub fn Rack.knock(edit self, index: Int, velocity: Vector, tick: Int) -> Bool {
   require 0 <= index < @pins.size
@@ -77,12 +86,21 @@ pub fn Rack.skid(edit self, walls: [Wall]) {
   }
 }
 
+// The same, for claims, which can't edit.
+pub fn Rack.skidded(self, walls: [Wall]) -> Rack {
+  var rack = self
+  rack.skid(walls)
+  rack
+}
+
 // Stops each pin just where it is, however fast it was going.
 pub fn Rack.halt(edit self) {
   claim @follows(old self) and @points == old @points
   claim every i, pin in @pins {
     pin.is_still() and identical(pin.position(), (old @pins)[i].position())
   }
+
+  claim every i, pin in old @pins { @pins[i].is_down() == pin.is_down() }
 
   for edit pin in @pins {
     if edit pin.fall is some(fall) { fall.velocity = Vector {} }
@@ -146,6 +164,12 @@ fn Fall.crashes_into(self, center: Vector, radius: F64) -> Bool {
 
 // The velocity that a skidding pin gives to the standing pin at `index`, if one has run into it.
 pub fn Rack.crash_at(self, index: Int) -> Vector? {
+  require 0 <= index < @pins.size
+  claim (result is not none)
+    == (not @pins[index].is_down()
+      and @pins.any(pin => pin.crashes_into(@pins[index].position(), 9.0)))
+  claim if result is not none { @has_other_pin_at(index) }
+
   target = @pins[index]
   if target.is_down() { return none }
   culprit = try @pins.first_where(pin => pin.crashes_into(target.position(), standing_radius))

@@ -93,6 +93,21 @@ pub fn Visit.step(
     identical(@course(), rolled.course().after_wall(walls).after_wall(walls))
   }
 
+  // A pin falls if the top touches it, or if another skids into it that the top isn't sweeping.
+  spec skidded = (old rack).skidded(walls)
+  claim every i, pin in skidded.pins {
+    if rolled.course().topples(pin) or rolled.course().lets_crash(skidded, pin) {
+      rack.pins[i].is_down()
+    }
+  }
+
+  // And no pin falls that nothing has reached.
+  claim every i, pin in old rack.pins {
+    if rack.pins[i].is_down() and not pin.is_down() {
+      rolled.course().topples(pin) or skidded.has_other_pin_at(i)
+    }
+  }
+
   var events = List<Event>()
   @roll()
   @last_tick = clock
@@ -101,6 +116,7 @@ pub fn Visit.step(
   }
 
   rack.skid(walls)
+  prove identical(rack, skidded)
   @meet_pins(edit rack, clock, edit events)
   @listen_at(plan.basket, rack, edit events)
   @brush_walls(walls, plan.basket, edit events)
@@ -149,6 +165,17 @@ fn Visit.meet_pins(edit self, edit rack: Rack, clock: Int, edit events: List<Eve
   claim rack.follows(old rack)
   claim @fallen.sum() - (old @fallen).sum() == rack.points - old rack.points
   claim every i, pin in old rack.pins { identical(rack.pins[i].position(), pin.position()) }
+  claim every i, pin in old rack.pins {
+    if (old @course()).topples(pin) or (old @course()).lets_crash(old rack, pin) {
+      rack.pins[i].is_down()
+    }
+  }
+
+  claim every i, pin in old rack.pins {
+    if rack.pins[i].is_down() and not pin.is_down() {
+      (old @course()).topples(pin) or (old rack).has_other_pin_at(i)
+    }
+  }
 
   for index in 0..rack.pins.size {
     invariant identical(self, Visit { ..old self, top: @top, fallen: @fallen })
@@ -159,6 +186,23 @@ fn Visit.meet_pins(edit self, edit rack: Rack, clock: Int, edit events: List<Eve
     invariant rack.follows(old rack)
     invariant every i, pin in old rack.pins { identical(rack.pins[i].position(), pin.position()) }
     invariant every i in index..rack.pins.size { identical(rack.pins[i], (old rack).pins[i]) }
+    invariant every i, pin in old rack.pins {
+      if (old @course()).leaves_lying(pin) { identical(rack.pins[i], pin) }
+    }
+
+    invariant every i in 0..index {
+      pin = (old rack).pins[i]
+      if (old @course()).topples(pin) or (old @course()).lets_crash(old rack, pin) {
+        rack.pins[i].is_down()
+      }
+    }
+
+    invariant every i in 0..index {
+      pin = (old rack).pins[i]
+      if rack.pins[i].is_down() and not pin.is_down() {
+        (old @course()).topples(pin) or (old rack).has_other_pin_at(i)
+      }
+    }
 
     @meet_pin(index, edit rack, clock, edit events)
   }
@@ -176,10 +220,16 @@ fn Visit.meet_pin(edit self, index: Int, edit rack: Rack, clock: Int, edit event
   claim identical(rack.pins[index].position(), (old rack).pins[index].position())
   claim if not (old @course()).topples((old rack).pins[index]) { identical(@top, old @top) }
   claim every i, pin in old rack.pins { i == index or identical(rack.pins[i], pin) }
+  spec met = (old rack).pins[index]
+  claim rack.pins[index].is_down()
+    == (met.is_down()
+      or (old @course()).topples(met)
+      or (old rack).pins.any(pin => pin.crashes_into(met.position(), 9.0)))
 
   pin = rack.pins[index]
   (spot, away) = (pin.spot, pin.position() - @position)
   is_touching = away.length() < F64(rim_radius) + pin.radius()
+  prove F64(rim_radius) + 9.0 == 29.0 and F64(rim_radius) + 15.0 == 35.0
   push = if is_touching { @shove(away.direction()) } else { rack.crash_at(index) else return }
   if not rack.knock(index, push, clock) { return }
 
@@ -257,6 +307,17 @@ fn Visit.course(self) -> Course { Course { top: @top, position: @position } }
 // The rim's 20 mm reach a standing pin's 9.
 spec fn Course.topples(self, pin: Pin) -> Bool {
   not pin.is_down() and (pin.spot.position - @position).length() < 29.0
+}
+
+// The pin is down, and its 15 mm are out of the rim's reach.
+spec fn Course.leaves_lying(self, pin: Pin) -> Bool {
+  pin.is_down() and (pin.position() - @position).length() >= 35.0
+}
+
+spec fn Course.lets_crash(self, rack: Rack, target: Pin) -> Bool {
+  any pin in rack.pins {
+    @leaves_lying(pin) and pin.crashes_into(target.position(), 9.0)
+  }
 }
 
 // A wall pushes the top out of itself, and kicks it unless it's already leaving or its rim is down.

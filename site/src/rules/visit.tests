@@ -34,6 +34,16 @@ test "a pin in the top's way falls and counts, and one beside it doesn't" {
   expect events == [:pin_fell(at(400.0, 540.0), -10)]
 }
 
+test "a pin falls if the rim just reaches it, from any side, and not if it just misses" {
+  (gap, fallen) = each((28.9, 1), (29.1, 0))
+  center = Visit(straight_ahead).rolled().position
+  for degrees in 0..360 by 15 {
+    position = center + from_angle(F64(degrees).to_radians()) * gap
+    (visit, _) = play(barn([Spot { position, value: 5 }]), straight_ahead, 1)
+    expect visit.fallen.size == fallen
+  }
+}
+
 test "a skidding pin knocks down another before the top gets there" {
   plan = barn([
     Spot { position: at(400.0, 590.0), value: 5 },

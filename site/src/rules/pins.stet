@@ -141,6 +141,10 @@ pub fn Pin.radius(self) -> F64 {
 // Whether this pin is skidding into something round, fast enough to matter.
 pub fn Pin.crashes_into(self, center: Vector, radius: F64) -> Bool {
   claim if @is_still() { not result }
+  claim result
+    == (@fall is some(fall)
+      and fall.velocity.length() > 45.0
+      and @position().distance_to(center) < radius + 15.0 + 0.5)
 
   fall = @fall else return false
   fall.crashes_into(center, radius)

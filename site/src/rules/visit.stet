@@ -108,6 +108,18 @@ pub fn Visit.step(
     }
   }
 
+  // She wakes if the top reaches her basket, by itself or pushed by a wall, or a pin crashes into
+  // it.
+  spec is_bumped = is_at_basket(rolled.position, plan.basket)
+    or is_pushed_into_basket(rolled.position, plan.basket, walls)
+    or (old rack).pins.any(pin => pin.is_about_to_crash_into(plan.basket, 40.0))
+  claim if is_bumped or old @woke_chinchilla { @woke_chinchilla }
+
+  // Otherwise she sleeps on, unless a pin that's lying against it is set going.
+  claim if @woke_chinchilla and not old @woke_chinchilla {
+    is_bumped or skidded.pins.any(pin => pin.position().distance_to(plan.basket) < 55.5)
+  }
+
   var events = List<Event>()
   @roll()
   @last_tick = clock
@@ -244,11 +256,19 @@ fn Visit.shove(self, direction: Vector) -> Vector {
 
 // The chinchilla wakes if the top or a skidding pin bumps her basket.
 fn Visit.listen_at(edit self, basket: Vector, rack: Rack, edit events: List<Event>) {
+  claim identical(self, Visit { ..old self, woke_chinchilla: @woke_chinchilla })
+  claim @woke_chinchilla
+    == (old @woke_chinchilla
+      or is_at_basket(@position, basket)
+      or rack.pins.any(pin => pin.crashes_into(basket, 40.0)))
+
   is_bumped = @is_against(basket) or rack.pins.any(pin => pin.crashes_into(basket, basket_radius))
   if is_bumped { @wake_chinchilla(edit events) }
 }
 
 fn Visit.is_against(self, basket: Vector) -> Bool {
+  claim result == is_at_basket(@position, basket)
+
   @position.distance_to(basket) < basket_radius + F64(rim_radius)
 }
 
@@ -263,6 +283,8 @@ fn Visit.brush_walls(edit self, walls: [Wall], basket: Vector, edit events: List
   claim identical(@course(), (old @course()).after_wall(walls).after_wall(walls))
   claim @top.energy() <= old @top.energy() and @top.spin_energy <= old @top.spin_energy
   claim @ticks == old @ticks and @fallen == old @fallen
+  claim @woke_chinchilla
+    == (old @woke_chinchilla or is_pushed_into_basket(old @position, basket, walls))
 
   for _ in 0..2 {
     contact = find_contact(walls, @position, F64(rim_radius)) else return
@@ -327,4 +349,16 @@ fn Course.after_wall(self, walls: [Wall]) -> Course {
   var top = @top
   if top.is_upright() and top.velocity.approach(normal) > 0 { _ = top.brush_wall(normal) }
   Course { top, position: contact.point + contact.outward * 20.0 }
+}
+
+// The rim's 20 mm reach the basket's 40.
+spec fn is_at_basket(center: Vector, basket: Vector) -> Bool { center.distance_to(basket) < 60.0 }
+
+// One of the two walls that a top can meet in a tick pushes it into the basket.
+spec fn is_pushed_into_basket(center: Vector, basket: Vector, walls: [Wall]) -> Bool {
+  first = find_contact(walls, center, 20.0) else return false
+  pushed = first.point + first.outward * 20.0
+  if is_at_basket(pushed, basket) { return true }
+  second = find_contact(walls, pushed, 20.0) else return false
+  is_at_basket(second.point + second.outward * 20.0, basket)
 }

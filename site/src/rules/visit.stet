@@ -3,7 +3,7 @@ import ./house { Plan, Wall, basket_radius, doorstep, find_contact }
 import ./launch { Launch }
 import ./motion { Normal, Velocity, tick_seconds, ticks_per_second }
 import ./pins { Pin, Rack, lying_radius }
-import ./top { Top, full_energy, least_wear, rim_height, rim_radius }
+import ./top { Top, full_energy, leans_further_as_it_tires, least_wear, rim_height, rim_radius }
 import ./vector { Vector, from_angle }
 
 pub const waking_penalty = 50
@@ -78,6 +78,7 @@ pub fn Visit.step(
 ) -> List<Event> {
   require not @is_over()
   claim @ticks == old @ticks + 1 and @top.energy() < old @top.energy()
+  claim @top.spin_energy < old @top.spin_energy and @top.lean() >= old @top.lean()
   claim rack.follows(old rack)
   claim @fallen.sum() - (old @fallen).sum() == rack.points - old rack.points
 
@@ -138,6 +139,7 @@ pub fn Visit.step(
     events.push(:rim_down)
   }
 
+  proof leans_further_as_it_tires(old @top, @top)
   events
 }
 

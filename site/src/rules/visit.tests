@@ -198,6 +198,36 @@ test "the trail runs unbroken from the doorstep to where the tip stops" {
   expect events.last() == :rim_down and events.count(event => event == :rim_down) == 1
 }
 
+// About how far a path swings from its general course, at six times from its start to its end. A
+// wobble takes from 1.2 seconds down to 0.8, so points 0.45 apart are on about opposite sides of
+// it. These weights add up that back and forth, and cancel any gentle curve.
+fn swings(path: [Vector], spacing: Int) -> List<F64> {
+  spare = path.size - 1 - 4 * spacing
+  List.filled_by(6, sample => {
+    var total = Vector {}
+    for i, weight in [1.0, -4.0, 6.0, -4.0, 1.0] {
+      total += path[spare * sample / 5 + i * spacing] * weight
+    }
+
+    total.length() / 16.0
+  })
+}
+
+test "on an open floor, the top's path and its trail wobble ever more widely" (launch: Launch) {
+  plan = barn([], basket: at(1e6, 1e6))
+  var visit = Visit(launch), rack = Rack([]), path: List<Vector> = [doorstep]
+  while not visit.is_over() {
+    _ = visit.step(plan, [], edit rack, visit.ticks)
+    path.push(visit.position)
+  }
+
+  // In millimeters. The tip swings less than the middle, and marks the trail every other tick.
+  for (widths, widest) in [(swings(path, 54), 17.0), (swings(visit.trail, 27), 10.0)] {
+    expect every i in 1..widths.size { widths[i] > widths[i - 1] }
+    expect widths[0] < 2.0 and widths[5] > widest
+  }
+}
+
 test "at the angle where the turn ends, the rim is just on the floor" {
   (visit, _) = play(barn([]), Launch {}, 7200)
   clearance = F64(rim_height) * visit.tilt().cos() - F64(rim_radius) * visit.tilt().sin()

@@ -3,6 +3,8 @@ import widgets/dialog
 import widgets/tooltips
 import ./keys
 import ./play
+import ./rules/game { FinalScore }
+import ./rules/records { Records }
 import ./sound
 import ./views/board { Board }
 import ./views/ending { Ending }
@@ -11,6 +13,15 @@ import ./views/help { Help }
 import ./views/launcher { Launcher }
 import ./views/scoreboard { Scoreboard }
 import ./views/street { Street }
+
+// All that's ever entered in the records is the final score that a game has handed in.
+claim before Records.enter(_, house, score) {
+  any FinalScore.open returned opened { opened == (house, score) }
+}
+
+claim never uses FinalScore.open except [play.keep_score]
+claim never uses Records.enter except [play.keep_score]
+claim never uses Storage.set except [play.keep_score, sound.toggle_mute]
 
 view Page() {
   <main class="dark" on.keydown={keys.press(event)}>

@@ -1,5 +1,7 @@
-import test_tabs { BrowserTab, css, wait }
-import ./helpers { color_at, open_game, pay_visit, sample_game, text_of }
+import test_tabs { BrowserTab, becomes_true, css, role, wait }
+import ./helpers { choose, color_at, open_game, pay_visit, played, sample_game, text_of }
+import ./rules/houses { House }
+import ./rules/launch { Launch }
 
 with test_tabs
 
@@ -8,6 +10,11 @@ fn house_button(title: Str) -> Text { css(".street button .title", text: title) 
 fn chosen_house(tab: BrowserTab) -> Text { text_of(tab, ".street [aria-pressed=true] .title") }
 
 fn save_records(tab: BrowserTab, best: Str) { tab.store(:local, "records", "\{\"best\":{best}}") }
+
+// A cork that's thrown hard soon tires.
+const brief_launch = Launch { tip: :cork, aim: 60, throw: 10 }
+
+fn brief_score(house: House) -> Int { played(house, [brief_launch; 3]).score() }
 
 test "choosing another house draws it, and shows its own best and stars" {
   tab = open_game()
@@ -55,6 +62,65 @@ test "a finished game sets a new best only if it beats the old one, and that out
   expect tab.attribute(css(".rating .stars"), "aria-label") == "1 of 3 stars"
   tab.reload()
   expect text_of(tab, ".best") == best
+}
+
+test "a score is entered when the third rim comes down, and neither before nor again" {
+  set_time_limit(120s)
+  tab = open_game()
+  for launch in sample_game[..2] { pay_visit(tab, launch) }
+  choose(tab, sample_game[2])
+  tab.click("Launch")
+  expect becomes_true(16s, () => {
+    is_over = tab.count(css(".ending")) == 1
+    expect (tab.stored(:local, "records") is not none) == is_over
+    is_over
+  })
+
+  expect tab.stored(:local, "records") == `{"best":{"cottage":110}}`
+
+  // A second entry would beat this.
+  save_records(tab, `{"cottage":5}`)
+  tab.press("l")
+  wait(3s)
+  tab.click("Play again")
+  wait(1s)
+  expect text_of(tab, ".best") == "5"
+}
+
+test "a game that's given up in its last visit enters nothing, and the next is entered in full" {
+  set_time_limit(120s)
+  tab = open_game()
+  for launch in sample_game[..2] { pay_visit(tab, launch) }
+  tab.click("Launch")
+  tab.click(house_button("Manor"))
+
+  // This is long enough for any visit to end, if it went on behind the question.
+  wait(16s)
+  tab.click("Give up")
+  expect tab.stored(:local, "records") is none
+
+  for _ in 0..3 { pay_visit(tab, brief_launch) }
+  expect tab.stored(:local, "records") == "\{\"best\":\{\"manor\":{brief_score(:manor)}}}"
+}
+
+test "two tabs that play at once each keep their score" {
+  set_time_limit(120s)
+  tabs = [open_game(), open_game()]
+  tabs[1].click(house_button("Manor"))
+  for tab in tabs {
+    choose(tab, brief_launch)
+    tab.click("Hurry")
+  }
+
+  for _ in 0..3 {
+    for tab in tabs { tab.click("Launch") }
+    expect becomes_true(16s, () => tabs.all(tab => tab.has_text(role(:status), "The rim is down.")))
+  }
+
+  tabs[0].reload()
+  expect text_of(tabs[0], ".best") == "{brief_score(:cottage)}"
+  tabs[0].click(house_button("Manor"))
+  expect text_of(tabs[0], ".best") == "{brief_score(:manor)}"
 }
 
 test "records that can't be read are treated as none" {

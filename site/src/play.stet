@@ -2,7 +2,7 @@
 import storage
 import widgets/dialog
 import ./paint/effect { Effect }
-import ./rules/game { Game }
+import ./rules/game { FinalScore, Game }
 import ./rules/houses { House }
 import ./rules/launch { Aim, Launch, Throw }
 import ./rules/motion { tick_seconds }
@@ -21,6 +21,9 @@ pub var launch = Launch { aim: 28 }
 pub live phase = @game.phase()
 
 live records = storage.slot("records", Records {})
+
+// No finished game is left waiting for its score to be entered.
+tested claim @game.is_handed_in == (@phase == :finished)
 
 // Whether the game that has just finished beat an earlier best.
 pub var is_new_best = false
@@ -61,6 +64,8 @@ pub fn pass_time(seconds: F64) {
     for event in @game.step() { notice(event) }
   }
 
+  if @game.hand_in() is some(final) { keep_score(final) }
+
   if @game.visits.last() is some(visit) and not visit.is_over() {
     sound.hum(visit.top.spin_rate(), visit.tilt() * visit.wobble.sin())
   }
@@ -72,11 +77,10 @@ pub fn pass_time(seconds: F64) {
 fn notice(event: Event) {
   sound.announce(event)
   @effects.push(Effect { event, tick: @game.clock })
-  if event == :rim_down and @game.phase() == :finished { keep_score() }
 }
 
-fn keep_score() {
-  (house, score) = (@game.house, @game.score())
+fn keep_score(take final: FinalScore) {
+  (house, score) = final.open()
   @is_new_best = @records.change(it => it.enter(house, score))
 }
 

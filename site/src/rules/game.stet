@@ -17,6 +17,7 @@ pub type Game {
   pub readonly rack: Rack,
   pub readonly visits: List<Visit> = [],
   pub readonly clock: Int = 0,
+  pub readonly is_handed_in: Bool = false,
 }
   claim @visits.size <= visits_in_a_game
   // Only one top spins at a time.
@@ -25,13 +26,28 @@ pub type Game {
   claim if @visits.all(visit => visit.is_over()) { @rack.pins.all(pin => pin.is_still()) }
   // The visits' own lists of pins add up to just what's lying on the floor.
   claim @visits.sum(visit => visit.fallen.sum()) == @rack.points
+  // Only a finished game is handed in, and it then stays so.
+  claim if @is_handed_in {
+    @visits.size == visits_in_a_game and @visits.all(visit => visit.is_over())
+  }
+  claim every method except [hand_in] { @is_handed_in == old @is_handed_in }
+  // Nothing reopens or rewrites a visit that has ended.
+  claim every method {
+    @house == old @house and @visits.size >= old @visits.size and every i, visit in old @visits {
+      if visit.is_over() { identical(@visits[i], visit) }
+    }
+  }
 
 pub fn Game.new(house: House) -> Game {
+  claim result.house == house and result.visits.is_empty() and not result.is_handed_in
+
   plan = house.plan()
   Game { house, walls: plan.obstacles(), rack: Rack(plan.spots), plan }
 }
 
 pub fn Game.phase(self) -> Phase {
+  claim (result == :finished) == (@visits.count(visit => visit.is_over()) == 3)
+
   if @visits.last() is some(visit) and not visit.is_over() { return :spinning }
   if @visits.size < visits_in_a_game { :aiming } else { :finished }
 }
@@ -72,6 +88,27 @@ pub fn Game.step(edit self) -> List<Event> {
   @clock += 1
   if @phase() != :spinning { return [] }
   @visits[@visits.size - 1].step(@plan, @walls, edit @rack, @clock)
+}
+
+// A finished game's score, on its way to the records. It can't be copied or dropped.
+pub unique type FinalScore { pub readonly house: House, pub readonly score: Int } must finish
+
+// Gives up the final score, the first time that it's asked for once the game has finished.
+pub fn Game.hand_in(edit self) -> FinalScore? {
+  claim (result is not none) == (old @phase() == :finished and not old @is_handed_in)
+  claim if result is some(final) { final.house == @house and final.score == @score() }
+  claim identical(self, Game { ..old self, is_handed_in: old @phase() == :finished })
+
+  if @phase() != :finished or @is_handed_in { return none }
+  @is_handed_in = true
+  FinalScore { house: @house, score: @score() }
+}
+
+pub fn FinalScore.open(take self) -> (House, Int) {
+  claim result == (@house, @score)
+
+  FinalScore { house, score } = take self
+  (house, score)
 }
 
 // Where a top would go in its first `ticks`, if it were launched now.

@@ -68,6 +68,12 @@ pub fn Game.launch(edit self, launch: Launch) {
     @phase() == :spinning and @visits.size == old @visits.size + 1
   }
 
+  // The new top has the tip, the spin and the throw that the player chose.
+  claim if old @phase() == :aiming {
+    visit = @visits[@visits.size - 1]
+    visit.launch == launch and identical(visit.top, launch.top())
+  }
+
   claim identical(@rack, old @rack)
 
   if @phase() == :aiming { @visits.push(Visit(launch)) }
@@ -80,6 +86,11 @@ pub fn Game.step(edit self) -> List<Event> {
   claim @visits.size == old @visits.size
   claim if old @phase() == :spinning {
     @visits[@visits.size - 1].ticks == (old @visits)[@visits.size - 1].ticks + 1
+  }
+
+  // A waking is never taken back, so nor is its penalty.
+  claim every i, visit in old @visits {
+    if visit.woke_chinchilla { @visits[i].woke_chinchilla }
   }
 
   // Once the rim is down, nothing moves and nothing scores.

@@ -38,27 +38,33 @@ test "the score is the pins on the floor, less 50 for each waking" (
   }
 }
 
-test "neither the top nor a pin ever gets into a wall" (house: House, launch: Launch) {
-  expect_solid_walls(house, launch)
+test "neither the top nor a pin ever gets into a wall" (house: House, launches: [Launch; 3]) {
+  set_time_limit(120s)
+  var game = Game(house)
+  for launch in launches { game.expect_solid_walls(launch) }
 }
 
 test "a pin that's swept into the gap behind the nursery's basket isn't squeezed into the wall" {
-  expect_solid_walls(:townhouse, Launch { tip: :needle, spin: :clockwise, aim: -9, throw: 2 })
+  var game = Game(:townhouse)
+  game.expect_solid_walls(Launch { tip: :needle, spin: :clockwise, aim: -9, throw: 2 })
 }
 
-fn expect_solid_walls(house: House, launch: Launch) {
-  var game = Game(house)
-  game.launch(launch)
-  while game.phase() == :spinning {
-    before = game.visits[0].position
-    _ = game.step()
-    after = game.visits[0].position
+// The walls come from the house, since the game's own list could have left one out.
+fn Game.expect_solid_walls(edit self, launch: Launch) {
+  walls = @house.plan().obstacles()
+  @launch(launch)
+  while @phase() == :spinning {
+    (before, places) = (@visits[@visits.size - 1].position, @rack.pins.map(pin => pin.position()))
+    _ = @step()
+    after = @visits[@visits.size - 1].position
 
     // Steps this short can't jump a wall.
     expect before.distance_to(after) < 10.0
-    expect find_contact(game.walls, after, F64(rim_radius) - 3.0) is none
-    for pin in game.rack.pins {
-      if pin.is_down() { expect find_contact(game.walls, pin.position(), 5.0) is none }
+    expect find_contact(walls, after, F64(rim_radius) - 3.0) is none
+    for i, pin in @rack.pins {
+      if pin.position() == places[i] { continue }
+      expect pin.position().distance_to(places[i]) < 20.0
+      expect find_contact(walls, pin.position(), 5.0) is none
     }
   }
 }

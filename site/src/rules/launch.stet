@@ -16,6 +16,8 @@ pub data Launch { tip: Tip = :bead, spin: Spin = :clockwise, aim: Aim = 0, throw
 pub fn Launch.direction(self) -> Vector { from_angle(F64(@aim - 90).to_radians()) }
 
 pub fn Launch.top(self) -> Top {
+  claim result.tip == @tip and result.spin == @spin
+
   speed = 120.0 + 40.0 * F64(@throw)
   Top(@tip, @spin, Velocity.from_vector(@direction() * speed))
 }

@@ -16,3 +16,13 @@ test "any launch gives an upright top that's heading into the house" (launch: La
   expect top.is_upright() and top.velocity.y < 0
   expect (top.velocity.x > 0) == (launch.aim > 0)
 }
+
+// Top.new panics at too hard a throw, and it isn't proved that a launch never asks for one.
+test "every aim and throw gives a top, at the speed of that throw" {
+  for aim in -widest_aim..=widest_aim {
+    for throw in 1..=hardest_throw {
+      speed = Launch { aim, throw }.top().velocity.vector().length()
+      expect speed.is_near(F64(120 + 40 * throw), 0.01)
+    }
+  }
+}

@@ -33,6 +33,21 @@ test "a top that skims a wall against its spin is slowed" {
   expect -200_000 < top.velocity.x < 0
 }
 
+// At full spin the rim goes at 450 mm a second, and with a sixteenth of that energy, at 225.
+test "a kick makes up the tip's share of what the top lacks of its rim's speed" {
+  (tip, energy, sliding, kick) = each(
+    (Tip.needle, full_energy - 1_000_000_000, 0, 116),
+    (Tip.bead, full_energy / 16, 0, 90),
+    (Tip.cork, full_energy / 16, 125, 50),
+    (Tip.cork, full_energy / 16, -175, 200),
+  )
+
+  velocity = Velocity { x: sliding * 1000, y: 10_000 }
+  var top = Top { tip, spin: :clockwise, velocity, spin_energy: energy }
+  expect top.brush_wall(Normal { x: 0, y: -1000 }) == kick
+  expect top.velocity.x == (sliding + kick) * 1000
+}
+
 test "cork kicks hardest, and a needle most gently" {
   kicks = Tip.all.map(tip => {
     var top = thrown(0.0, 200.0, :clockwise, tip: tip)

@@ -45,6 +45,7 @@ pub type Visit {
 
 pub fn Visit.new(launch: Launch) -> Visit {
   claim not result.is_over() and result.fallen.is_empty() and not result.woke_chinchilla
+  claim result.launch == launch and identical(result.top, launch.top())
 
   Visit { launch, top: launch.top() }
 }

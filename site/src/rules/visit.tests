@@ -160,6 +160,9 @@ fn expect_kicks(walls: [Wall], rolled: Visit, visit: Visit, events: [Event]) {
     if approach.abs() < 1.0 { return }
     if approach < 0.0 or rolled.is_over() { continue }
 
+    // In a corner, the first kick may take the last of the spin.
+    if brushes == 1 and kicks.size == 1 and visit.is_over() { continue }
+
     // A clockwise wheel rolls to the right along a wall that faces up the screen.
     rolls = at(-outward.y, outward.x) * (if visit.launch.spin == :clockwise { 1.0 } else { -1.0 })
     kick = kicks.get(brushes) else panic("a wall gave no kick")
@@ -181,6 +184,15 @@ test "in a real house, each wall that the top runs into bounces it, and kicks it
   launch: Launch,
 ) {
   set_time_limit(120s)
+  expect_every_kick(house, launch)
+}
+
+test "a kick that brings the rim down in a corner is the last" {
+  expect_every_kick(:cottage, Launch { tip: :cork, spin: :counterclockwise, aim: -14 })
+  expect_every_kick(:townhouse, Launch { aim: 28, throw: 7 })
+}
+
+fn expect_every_kick(house: House, launch: Launch) {
   plan = house.plan()
   walls = plan.obstacles()
   var visit = Visit(launch), rack = Rack(plan.spots)

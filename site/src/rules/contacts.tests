@@ -94,3 +94,10 @@ test "a pin that bounces slowly off the basket wakes her, since it came in fast"
   launch = Launch { tip: :cork, spin: :counterclockwise, aim: -41, throw: 7 }
   expect watch(:manor, [launch]).is_chinchilla_awake()
 }
+
+// In each of these, a pin drifts up to a black one and stops, and the top then sweeps it away.
+test "a pin that the top sweeps away from another leaves it standing" {
+  launch =
+    each(Launch { aim: 65, throw: 6 }, Launch { spin: :counterclockwise, aim: -61, throw: 2 })
+  expect not watch(:manor, [launch]).visits[0].fallen.has(-10)
+}

@@ -117,6 +117,18 @@ test "a later top sweeps a halted pin aside, and answers for what that topples o
   expect visit.fallen == [50] and visit.points() == points
 }
 
+test "a pin that the top sweeps away from her basket leaves her asleep" {
+  // The top clears the basket by a millimeter, and finds the pin lying against it just ahead.
+  center = Visit(straight_ahead).rolled().position
+  plan =
+    barn([Spot { position: center + at(14.0, -28.5), value: 5 }], basket: center + at(61.0, 0.0))
+  var rack = Rack(plan.spots), visit = Visit(straight_ahead)
+  _ = rack.knock(0, Vector {}, 0)
+  for tick in 0..20 { _ = visit.step(plan, plan.obstacles(), edit rack, tick) }
+  expect rack.pins[0].position().distance_to(plan.basket) > 65.0
+  expect not visit.woke_chinchilla
+}
+
 test "a cork top crawls along a wall, keeping it on the side that it spins toward" {
   (spin, aim, way) = each((Spin.clockwise, 85, 1.0), (Spin.counterclockwise, -85, -1.0))
 

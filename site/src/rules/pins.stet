@@ -25,6 +25,11 @@ pub spec fn Pin.is_still(self) -> Bool {
   if @fall is some(fall) { fall.velocity == Vector {} } else { true }
 }
 
+// It's down, and on its way toward a point.
+pub spec fn Pin.is_heading_for(self, point: Vector) -> Bool {
+  @fall is some(fall) and fall.velocity.dot(point - fall.position) > 0.0
+}
+
 pub type Rack { pub readonly pins: List<Pin>, pub readonly points: Int }
   // Each pin that's down has counted once, and no pin that's standing has counted at all.
   claim @points == @pins.sum(pin => if pin.is_down() { pin.spot.value } else { 0 })

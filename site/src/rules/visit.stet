@@ -122,6 +122,19 @@ pub fn Visit.step(
     is_bumped or skidded.pins.any(pin => pin.position().distance_to(plan.basket) < 55.5)
   }
 
+  // Nothing is put down to a pin that's at rest or on its way elsewhere, however near it lies.
+  claim every i, pin in old rack.pins {
+    if rack.pins[i].is_down() and not pin.is_down() and not rolled.course().topples(pin) {
+      (old rack).pins.any(other => other.is_heading_for(pin.spot.position))
+    }
+  }
+
+  claim if @woke_chinchilla and not old @woke_chinchilla {
+    is_at_basket(rolled.position, plan.basket)
+      or is_pushed_into_basket(rolled.position, plan.basket, walls)
+      or (old rack).pins.any(pin => pin.is_heading_for(plan.basket))
+  }
+
   var events = List<Event>()
   @roll()
   @last_tick = clock

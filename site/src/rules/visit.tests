@@ -100,6 +100,23 @@ test "a pin that only drifts against the basket leaves her asleep" {
   expect hears_pin(0.2, 49.0)
 }
 
+test "a pin that lies against something harms it only by setting off toward it" {
+  (middle, elsewhere) = (at(200.0, 200.0), at(600.0, 200.0))
+  (target, basket, reach, points) =
+    each((middle, elsewhere, 24.0, 25), (elsewhere, middle, 55.0, -50))
+  for bearing in 0..360 by 30 {
+    for turn in 5..360 by 10 {
+      start = middle - from_angle(F64(bearing).to_radians()) * reach
+      plan =
+        barn([Spot { position: start, value: 5 }, Spot { position: target, value: 25 }], basket)
+      var rack = Rack(plan.spots), visit = Visit(straight_ahead)
+      _ = rack.knock(0, from_angle(F64(bearing + turn).to_radians()) * 60.0, 0)
+      for tick in 0..3 { _ = visit.step(plan, plan.obstacles(), edit rack, tick) }
+      expect visit.points() == (if turn < 90 or turn > 270 { points } else { 0 })
+    }
+  }
+}
+
 test "a later top sweeps a halted pin aside, and answers for what that topples or wakes" {
   (basket, points) = each((far_corner, 50), (at(400.0, 450.0), 0))
   plan = barn(

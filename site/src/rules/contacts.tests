@@ -49,6 +49,7 @@ fn expect_top_heard(plan: Plan, visit: Visit, events: [Event]) {
 fn is_about_to_hit(pin: Pin, center: Vector, radius: F64) -> Bool {
   fall = pin.fall else return false
   fall.velocity.length() > harmful_speed
+    and fall.velocity.dot(center - fall.position) > 0.0
     and (fall.position + fall.velocity / 120.0).distance_to(center) < radius + lying_radius
 }
 
@@ -64,12 +65,7 @@ fn expect_touched_pins_down(before: [Pin], after: [Pin], visit: Visit) {
     if pin.is_down() { continue }
     place = pin.spot.position
     expect visit.position.distance_to(place) >= top_radius + standing_radius
-
-    // The top may turn a pin aside just as it arrives, though only if it's about that near too.
-    if skidding.any(other => is_about_to_hit(other, place, standing_radius)) {
-      expect visit.position.distance_to(place)
-        < top_radius + 2.0 * lying_radius + standing_radius + 1.0
-    }
+    expect not skidding.any(other => is_about_to_hit(other, place, standing_radius))
   }
 }
 
@@ -95,9 +91,10 @@ test "a pin that bounces slowly off the basket wakes her, since it came in fast"
   expect watch(:manor, [launch]).is_chinchilla_awake()
 }
 
-// In each of these, a pin drifts up to a black one and stops, and the top then sweeps it away.
+// In each of these, a pin drifts up to another and stops, and the top then sweeps it away. The one
+// that's spared is black in the manor, and worth 10 in the townhouse.
 test "a pin that the top sweeps away from another leaves it standing" {
-  launch =
-    each(Launch { aim: 65, throw: 6 }, Launch { spin: :counterclockwise, aim: -61, throw: 2 })
-  expect not watch(:manor, [launch]).visits[0].fallen.has(-10)
+  expect watch(:manor, [Launch { aim: 65, throw: 6 }]).score() == 60
+  launch = Launch { tip: :cork, spin: :counterclockwise, aim: -63, throw: 6 }
+  expect watch(:townhouse, [launch]).score() == 20
 }

@@ -48,15 +48,6 @@ pub spec fn Rack.follows(self, earlier: Rack) -> Bool {
   }
 }
 
-// Another pin is near enough to crash into this one, which takes 15 + 9 + 0.5 mm.
-pub spec fn Rack.has_other_pin_at(self, index: Int) -> Bool {
-  require 0 <= index < @pins.size
-
-  any i, other in @pins {
-    i != index and other.position().distance_to(@pins[index].position()) < 24.5
-  }
-}
-
 // Sends a pin skidding. Returns true if it was standing, and so has only now counted.
 pub fn Rack.knock(edit self, index: Int, velocity: Vector, tick: Int) -> Bool {
   require 0 <= index < @pins.size
@@ -91,13 +82,6 @@ pub fn Rack.skid(edit self, walls: [Wall]) {
   }
 }
 
-// The same, for claims, which can't edit.
-pub fn Rack.skidded(self, walls: [Wall]) -> Rack {
-  var rack = self
-  rack.skid(walls)
-  rack
-}
-
 // Stops each pin just where it is, however fast it was going.
 pub fn Rack.halt(edit self) {
   claim @follows(old self) and @points == old @points
@@ -112,20 +96,20 @@ pub fn Rack.halt(edit self) {
   }
 }
 
-// One tick across an open floor.
-fn Fall.slide(edit self) {
+// The same pin a tick later, on an open floor.
+fn Fall.slid(self) -> Fall {
   speed = @velocity.length()
-  @velocity = @velocity.direction() * max(speed - friction * tick_seconds, 0.0)
-  @position += @velocity * tick_seconds
+  velocity = @velocity.direction() * max(speed - friction * tick_seconds, 0.0)
 
   // A pin is heavier at one end, so it swings round as it slides.
-  @heading += speed * tick_seconds / 70.0
+  heading = @heading + speed * tick_seconds / 70.0
+  Fall { ..self, position: @position + velocity * tick_seconds, velocity, heading }
 }
 
 fn Fall.skid(edit self, walls: [Wall]) {
   if @velocity.length() == 0.0 { return }
   start = @position
-  @slide()
+  self = @slid()
   if find_contact(walls, @position, lying_radius) is some(contact) {
     @position = contact.point + contact.outward * lying_radius
     @velocity -= contact.outward * (1.5 * min(@velocity.dot(contact.outward), 0.0))
@@ -143,45 +127,33 @@ pub fn Pin.radius(self) -> F64 {
   if @is_down() { lying_radius } else { standing_radius }
 }
 
-// Whether this pin is skidding into something round, fast enough to matter.
-pub fn Pin.crashes_into(self, center: Vector, radius: F64) -> Bool {
-  claim if @is_still() { not result }
-  claim result
-    == (@fall is some(fall)
-      and fall.velocity.length() > 45.0
-      and @position().distance_to(center) < radius + 15.0 + 0.5)
-
-  fall = @fall else return false
-  fall.crashes_into(center, radius)
-}
-
-// Whether the next tick will carry it into something round. This has to be asked beforehand of a
-// thing that it bounces off, since a bounce takes away much of its speed.
+// Whether the next tick will carry this pin into something round, fast enough to matter. It has to
+// be asked beforehand, since a bounce or the top may change the pin's course within that tick.
 pub fn Pin.is_about_to_crash_into(self, center: Vector, radius: F64) -> Bool {
   claim if @is_still() { not result }
+  claim result
+    == (@is_heading_for(center)
+      and @fall is some(fall)
+      and fall.slid().velocity.length() > 45.0
+      and fall.slid().position.distance_to(center) < radius + 15.0 + 0.5)
 
-  var fall = @fall else return false
-  if fall.velocity.length() == 0.0 { return false }
-  fall.slide()
-  fall.crashes_into(center, radius)
+  fall = @fall else return false
+  is_approaching = fall.velocity.dot(center - fall.position) > 0.0
+  if not is_approaching { return false }
+  next = fall.slid()
+  next.velocity.length() > harmless_speed
+    and next.position.distance_to(center) < radius + lying_radius + 0.5
 }
 
-fn Fall.crashes_into(self, center: Vector, radius: F64) -> Bool {
-  @velocity.length() > harmless_speed
-    and @position.distance_to(center) < radius + lying_radius + 0.5
-}
-
-// The velocity that a skidding pin gives to the standing pin at `index`, if one has run into it.
-pub fn Rack.crash_at(self, index: Int) -> Vector? {
-  require 0 <= index < @pins.size
+// The velocity that a skidding pin is about to give to `target`, if that's standing in its way.
+pub fn Rack.coming_crash(self, target: Pin) -> Vector? {
   claim (result is not none)
-    == (not @pins[index].is_down()
-      and @pins.any(pin => pin.crashes_into(@pins[index].position(), 9.0)))
-  claim if result is not none { @has_other_pin_at(index) }
+    == (not target.is_down()
+      and @pins.any(pin => pin.is_about_to_crash_into(target.spot.position, 9.0)))
 
-  target = @pins[index]
   if target.is_down() { return none }
-  culprit = try @pins.first_where(pin => pin.crashes_into(target.position(), standing_radius))
-  fall = try culprit.fall
-  (target.position() - fall.position).direction() * (fall.velocity.length() * 0.7)
+  place = target.spot.position
+  culprit = try @pins.first_where(pin => pin.is_about_to_crash_into(place, standing_radius))
+  fall = (try culprit.fall).slid()
+  (place - fall.position).direction() * (fall.velocity.length() * 0.7)
 }

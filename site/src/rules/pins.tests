@@ -43,8 +43,8 @@ test "a pin crashes into its neighbor only if it gets there with some speed" {
   var rack = row_of([5, 5]), has_crashed = false
   _ = rack.knock(0, at(speed, 0.0), 0)
   for _ in 0..120 {
+    if rack.coming_crash(rack.pins[1]) is not none { has_crashed = true }
     rack.skid([])
-    if rack.crash_at(1) is not none { has_crashed = true }
   }
 
   expect rack.pins[0].position().x > 136.0

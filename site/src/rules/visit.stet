@@ -95,32 +95,22 @@ pub fn Visit.step(
     identical(@course(), rolled.course().after_wall(walls).after_wall(walls))
   }
 
-  // A pin falls if the top touches it, or if another skids into it that the top isn't sweeping.
-  spec skidded = (old rack).skidded(walls)
-  claim every i, pin in skidded.pins {
-    if rolled.course().topples(pin) or rolled.course().lets_crash(skidded, pin) {
-      rack.pins[i].is_down()
-    }
-  }
-
-  // And no pin falls that nothing has reached.
+  // A pin falls if the top touches it or another crashes into it, and otherwise it stands.
   claim every i, pin in old rack.pins {
-    if rack.pins[i].is_down() and not pin.is_down() {
-      rolled.course().topples(pin) or skidded.has_other_pin_at(i)
-    }
+    rack.pins[i].is_down()
+      == (pin.is_down()
+        or rolled.course().topples(pin)
+        or (old rack).pins.any(other => other.is_about_to_crash_into(pin.spot.position, 9.0)))
   }
 
   // She wakes if the top reaches her basket, by itself or pushed by a wall, or a pin crashes into
-  // it.
-  spec is_bumped = is_at_basket(rolled.position, plan.basket)
+  // it. Otherwise she sleeps on.
+  spec top_bumps = is_at_basket(rolled.position, plan.basket)
     or is_pushed_into_basket(rolled.position, plan.basket, walls)
-    or (old rack).pins.any(pin => pin.is_about_to_crash_into(plan.basket, 40.0))
-  claim if is_bumped or old @woke_chinchilla { @woke_chinchilla }
-
-  // Otherwise she sleeps on, unless a pin that's lying against it is set going.
-  claim if @woke_chinchilla and not old @woke_chinchilla {
-    is_bumped or skidded.pins.any(pin => pin.position().distance_to(plan.basket) < 55.5)
-  }
+  claim @woke_chinchilla
+    == (old @woke_chinchilla
+      or top_bumps
+      or (old rack).pins.any(pin => pin.is_about_to_crash_into(plan.basket, 40.0)))
 
   // Nothing is put down to a pin that's at rest or on its way elsewhere, however near it lies.
   claim every i, pin in old rack.pins {
@@ -130,22 +120,16 @@ pub fn Visit.step(
   }
 
   claim if @woke_chinchilla and not old @woke_chinchilla {
-    is_at_basket(rolled.position, plan.basket)
-      or is_pushed_into_basket(rolled.position, plan.basket, walls)
-      or (old rack).pins.any(pin => pin.is_heading_for(plan.basket))
+    top_bumps or (old rack).pins.any(pin => pin.is_heading_for(plan.basket))
   }
 
   var events = List<Event>()
   @roll()
   @last_tick = clock
-  if rack.pins.any(pin => pin.is_about_to_crash_into(plan.basket, basket_radius)) {
-    @wake_chinchilla(edit events)
-  }
-
-  rack.skid(walls)
-  prove identical(rack, skidded)
-  @meet_pins(edit rack, clock, edit events)
   @listen_at(plan.basket, rack, edit events)
+  crashes = rack.pins.map(pin => rack.coming_crash(pin))
+  rack.skid(walls)
+  @meet_pins(edit rack, crashes, clock, edit events)
   @brush_walls(walls, plan.basket, edit events)
   @leave_trail(plan)
   if @is_over() {
@@ -183,7 +167,15 @@ fn Visit.wanted_velocity(self) -> Velocity {
   Velocity.from_vector(velocity + (amble + curve + sway) * tick_seconds)
 }
 
-fn Visit.meet_pins(edit self, edit rack: Rack, clock: Int, edit events: List<Event>) {
+// `crashes` has the velocity that another pin gives to each in this tick, if any does.
+fn Visit.meet_pins(
+  edit self,
+  edit rack: Rack,
+  crashes: [Vector?],
+  clock: Int,
+  edit events: List<Event>,
+) {
+  require crashes.size == rack.pins.size
   claim identical(self, Visit { ..old self, top: @top, fallen: @fallen })
   claim @top.energy() <= old @top.energy() and @top.spin_energy == old @top.spin_energy
   claim if not (old rack).pins.any(pin => (old @course()).topples(pin)) {
@@ -194,15 +186,8 @@ fn Visit.meet_pins(edit self, edit rack: Rack, clock: Int, edit events: List<Eve
   claim @fallen.sum() - (old @fallen).sum() == rack.points - old rack.points
   claim every i, pin in old rack.pins { identical(rack.pins[i].position(), pin.position()) }
   claim every i, pin in old rack.pins {
-    if (old @course()).topples(pin) or (old @course()).lets_crash(old rack, pin) {
-      rack.pins[i].is_down()
-    }
-  }
-
-  claim every i, pin in old rack.pins {
-    if rack.pins[i].is_down() and not pin.is_down() {
-      (old @course()).topples(pin) or (old rack).has_other_pin_at(i)
-    }
+    rack.pins[i].is_down()
+      == (pin.is_down() or (old @course()).topples(pin) or crashes[i] is not none)
   }
 
   for index in 0..rack.pins.size {
@@ -214,30 +199,25 @@ fn Visit.meet_pins(edit self, edit rack: Rack, clock: Int, edit events: List<Eve
     invariant rack.follows(old rack)
     invariant every i, pin in old rack.pins { identical(rack.pins[i].position(), pin.position()) }
     invariant every i in index..rack.pins.size { identical(rack.pins[i], (old rack).pins[i]) }
-    invariant every i, pin in old rack.pins {
-      if (old @course()).leaves_lying(pin) { identical(rack.pins[i], pin) }
-    }
-
     invariant every i in 0..index {
       pin = (old rack).pins[i]
-      if (old @course()).topples(pin) or (old @course()).lets_crash(old rack, pin) {
-        rack.pins[i].is_down()
-      }
+      rack.pins[i].is_down()
+        == (pin.is_down() or (old @course()).topples(pin) or crashes[i] is not none)
     }
 
-    invariant every i in 0..index {
-      pin = (old rack).pins[i]
-      if rack.pins[i].is_down() and not pin.is_down() {
-        (old @course()).topples(pin) or (old rack).has_other_pin_at(i)
-      }
-    }
-
-    @meet_pin(index, edit rack, clock, edit events)
+    @meet_pin(index, edit rack, crashes[index], clock, edit events)
   }
 }
 
 // A pin is knocked by the top or by another pin. The top sweeps aside one that's already down.
-fn Visit.meet_pin(edit self, index: Int, edit rack: Rack, clock: Int, edit events: List<Event>) {
+fn Visit.meet_pin(
+  edit self,
+  index: Int,
+  edit rack: Rack,
+  crash: Vector?,
+  clock: Int,
+  edit events: List<Event>,
+) {
   // A pin that's lying down is only ever set going by the top's own rim.
   claim every i, pin in old rack.pins {
     gap = (pin.position() - @position).length()
@@ -250,15 +230,14 @@ fn Visit.meet_pin(edit self, index: Int, edit rack: Rack, clock: Int, edit event
   claim every i, pin in old rack.pins { i == index or identical(rack.pins[i], pin) }
   spec met = (old rack).pins[index]
   claim rack.pins[index].is_down()
-    == (met.is_down()
-      or (old @course()).topples(met)
-      or (old rack).pins.any(pin => pin.crashes_into(met.position(), 9.0)))
+    == (met.is_down() or (old @course()).topples(met) or crash is not none)
 
   pin = rack.pins[index]
   (spot, away) = (pin.spot, pin.position() - @position)
   is_touching = away.length() < F64(rim_radius) + pin.radius()
   prove F64(rim_radius) + 9.0 == 29.0 and F64(rim_radius) + 15.0 == 35.0
-  push = if is_touching { @shove(away.direction()) } else { rack.crash_at(index) else return }
+  if pin.is_down() and not is_touching { return }
+  push = if is_touching { @shove(away.direction()) } else { crash else return }
   if not rack.knock(index, push, clock) { return }
 
   @fallen.push(spot.value)
@@ -270,15 +249,16 @@ fn Visit.shove(self, direction: Vector) -> Vector {
   direction * (40.0 + 1.05 * max(@top.velocity.vector().dot(direction), 0.0))
 }
 
-// The chinchilla wakes if the top or a skidding pin bumps her basket.
+// The chinchilla wakes if the top has bumped her basket, or a skidding pin is just about to.
 fn Visit.listen_at(edit self, basket: Vector, rack: Rack, edit events: List<Event>) {
   claim identical(self, Visit { ..old self, woke_chinchilla: @woke_chinchilla })
   claim @woke_chinchilla
     == (old @woke_chinchilla
       or is_at_basket(@position, basket)
-      or rack.pins.any(pin => pin.crashes_into(basket, 40.0)))
+      or rack.pins.any(pin => pin.is_about_to_crash_into(basket, 40.0)))
 
-  is_bumped = @is_against(basket) or rack.pins.any(pin => pin.crashes_into(basket, basket_radius))
+  is_bumped =
+    @is_against(basket) or rack.pins.any(pin => pin.is_about_to_crash_into(basket, basket_radius))
   if is_bumped { @wake_chinchilla(edit events) }
 }
 
@@ -345,17 +325,6 @@ fn Visit.course(self) -> Course { Course { top: @top, position: @position } }
 // The rim's 20 mm reach a standing pin's 9.
 spec fn Course.topples(self, pin: Pin) -> Bool {
   not pin.is_down() and (pin.spot.position - @position).length() < 29.0
-}
-
-// The pin is down, and its 15 mm are out of the rim's reach.
-spec fn Course.leaves_lying(self, pin: Pin) -> Bool {
-  pin.is_down() and (pin.position() - @position).length() >= 35.0
-}
-
-spec fn Course.lets_crash(self, rack: Rack, target: Pin) -> Bool {
-  any pin in rack.pins {
-    @leaves_lying(pin) and pin.crashes_into(target.position(), 9.0)
-  }
 }
 
 // A wall pushes the top out of itself, and kicks it unless it's already leaving or its rim is down.

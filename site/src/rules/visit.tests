@@ -221,6 +221,14 @@ test "a kick that brings the rim down in a corner is the last" {
   expect_every_kick(:townhouse, Launch { aim: 28, throw: 7 })
 }
 
+test "a top that clips the doorpost of the music room is kicked" {
+  plan = House.townhouse.plan()
+  (visit, events) = play(plan, Launch { tip: :needle, aim: -46, throw: 9 }, 3424)
+  post = at(500.0, 298.0)
+  expect visit.position.distance_to(post).is_near(26.0, 1e-6)
+  expect events.last() is some(:kick(point, _)) and point.distance_to(post) < 6.1
+}
+
 fn expect_every_kick(house: House, launch: Launch) {
   plan = house.plan()
   walls = plan.obstacles()

@@ -174,20 +174,26 @@ fn overlap(wall: Wall, center: Vector) -> (Vector, F64) {
 }
 
 // Follows a top from where it `rolled` to, through the walls that it's in, and expects it to come
-// away as `visit` did. Only each kick's strength is taken from the events.
-fn expect_kicks(walls: [Wall], rolled: Visit, visit: Visit, events: [Event]) {
+// away as `visit` did. Only each kick's strength is taken from the events. `was_clear` says that it
+// touched no wall in the tick before.
+fn expect_kicks(walls: [Wall], was_clear: Bool, rolled: Visit, visit: Visit, events: [Event]) {
   kicks = events.filter_map(event => if event is :kick(_, push) { some(push) } else { none })
   var center = rolled.position, velocity = rolled.top.velocity.vector(), brushes = 0
-  for _ in 0..2 {
+  for contact in 0..2 {
     deepest = walls.max_by(wall => overlap(wall, center).1) else panic("a house has walls")
     (outward, inside) = overlap(deepest, center)
     if inside <= 1e-6 { break }
     center += outward * inside
     approach = -velocity.dot(outward)
 
-    // The game rounds the way that a wall faces, so this is too near to call.
-    if approach.abs() < 1.0 { return }
-    if approach < 0.0 or rolled.is_over() { continue }
+    // A brush always begins with a kick. After that, the top has to press in to get another.
+    if contact > 0 or not was_clear {
+      // The game rounds the way that a wall faces, so this is too near to call.
+      if approach.abs() < 1.0 { return }
+      if approach < 0.0 { continue }
+    }
+
+    if rolled.is_over() { continue }
 
     // In a corner, the first kick may take the last of the spin.
     if brushes == 1 and kicks.size == 1 and visit.is_over() { continue }
@@ -196,7 +202,7 @@ fn expect_kicks(walls: [Wall], rolled: Visit, visit: Visit, events: [Event]) {
     rolls = at(-outward.y, outward.x) * (if visit.launch.spin == :clockwise { 1.0 } else { -1.0 })
     kick = kicks.get(brushes) else panic("a wall gave no kick")
     expect kick.dot(rolls) > 0.99
-    velocity += outward * (approach * F64(100 + visit.top.tip.bounce) / 100.0)
+    velocity += outward * (max(approach, 0.0) * F64(100 + visit.top.tip.bounce) / 100.0)
       + rolls * kick.length()
     brushes += 1
   }
@@ -229,14 +235,35 @@ test "a top that clips the doorpost of the music room is kicked" {
   expect events.last() is some(:kick(point, _)) and point.distance_to(post) < 6.1
 }
 
+test "a top that touches something round is kicked and pays, at whatever point in a tick that is" {
+  launch = Launch { ..straight_ahead, spin: each(Spin.all) }
+  side = each(-1.0, 1.0)
+  passing = play(barn([]), launch, 3).0.position
+  (alone, _) = play(barn([]), launch, 6)
+  var touches = 0
+  for hundredths in 1..=30 {
+    for tenths in 0..40 {
+      basket = passing + at(side * (60.0 - F64(hundredths) / 100.0), F64(tenths) / 10.0)
+      (visit, events) = play(barn([], basket), launch, 6)
+      if visit.position == alone.position { continue }
+      touches += 1
+      expect events.any(event => event is :kick(_, _))
+      expect visit.top.spin_energy < alone.top.spin_energy
+    }
+  }
+
+  expect touches > 600
+}
+
 fn expect_every_kick(house: House, launch: Launch) {
   plan = house.plan()
   walls = plan.obstacles()
-  var visit = Visit(launch), rack = Rack(plan.spots)
+  var visit = Visit(launch), rack = Rack(plan.spots), was_clear = true
   while not visit.is_over() {
     rolled = visit.rolled()
     events = visit.step(plan, walls, edit rack, visit.ticks)
-    expect_kicks(walls, rolled, visit, events)
+    expect_kicks(walls, was_clear, rolled, visit, events)
+    was_clear = walls.all(wall => overlap(wall, rolled.position).1 <= 1e-6)
   }
 }
 

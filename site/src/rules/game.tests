@@ -151,9 +151,9 @@ test "a pin that was skidding when the rim came down doesn't wake her at the nex
   ) == (170, [5, 5, 10, -20], 170)
   expect two_visits(
     :cottage,
-    Launch { tip: :bead, aim: 76, throw: 1 },
+    Launch { tip: :bead, aim: 80, throw: 4 },
     Launch { tip: :needle, spin: :counterclockwise, aim: -54, throw: 4 },
-  ) == (140, [10, 10, 25, 25], 210)
+  ) == (185, [5, 5, 25, 10, 10, 10], 250)
 }
 
 test "a pin that was skidding when the rim came down topples no other at the next launch" {

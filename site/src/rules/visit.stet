@@ -26,6 +26,9 @@ pub type Visit {
   // How sharply the latest kick is still turning the top, in radians a second.
   swerve: F64 = 0.0,
 
+  // Whether the latest tick found the rim against a wall.
+  is_brushing: Bool = false,
+
   // How many ticks it has lasted, and what the game's clock said at the latest of them.
   pub readonly ticks: Int = 0,
   pub readonly last_tick: Int = 0,
@@ -92,7 +95,13 @@ pub fn Visit.step(
   // a pin would deflect it too, but no pin stands that near a wall.
   spec rolled = (old self).rolled()
   claim if not (old rack).pins.any(pin => rolled.course().topples(pin)) {
-    identical(@course(), rolled.course().after_wall(walls).after_wall(walls))
+    identical(@course(), rolled.course().after_walls(walls))
+  }
+
+  // No brush is free: an upright top that comes up against a wall pays for a kick at once.
+  claim @is_brushing == (find_contact(walls, rolled.position, 20.0) is not none)
+  claim if @is_brushing and not old @is_brushing and not rolled.is_over() {
+    @top.spin_energy < rolled.top.spin_energy
   }
 
   // A pin falls if the top touches it or another crashes into it, and otherwise it stands.
@@ -276,21 +285,25 @@ fn Visit.wake_chinchilla(edit self, edit events: List<Event>) {
 
 // In a corner, the top can meet two walls in one tick.
 fn Visit.brush_walls(edit self, walls: [Wall], basket: Vector, edit events: List<Event>) {
-  claim identical(@course(), (old @course()).after_wall(walls).after_wall(walls))
+  claim identical(@course(), (old @course()).after_walls(walls))
   claim @top.energy() <= old @top.energy() and @top.spin_energy <= old @top.spin_energy
   claim @ticks == old @ticks and @fallen == old @fallen
   claim @woke_chinchilla
     == (old @woke_chinchilla or is_pushed_into_basket(old @position, basket, walls))
 
+  was_brushing = replace(edit @is_brushing, false)
   for _ in 0..2 {
     contact = find_contact(walls, @position, F64(rim_radius)) else return
+    is_new = not was_brushing and not @is_brushing
+    @is_brushing = true
     @position = contact.point + contact.outward * F64(rim_radius)
 
     // A wall can push the top into the basket, which may then push it out again in the same tick.
     if @is_against(basket) { @wake_chinchilla(edit events) }
 
+    // A top that grazes a doorpost may already be leaving it by the end of the tick.
     normal = Normal.facing(contact.outward)
-    if @top.is_upright() and @top.velocity.approach(normal) > 0 {
+    if @top.is_upright() and (is_new or @top.velocity.approach(normal) > 0) {
       kick = @top.brush_wall(normal) * @top.spin.sign
 
       // The wobble makes no two kicks quite alike, which keeps a top from circling a room for ever.
@@ -317,23 +330,34 @@ fn Visit.rolled(self) -> Visit {
   visit
 }
 
-// A top, and where it is.
-data Course { top: Top, position: Vector }
+// A top, where it is, and whether it's in the middle of a brush with a wall.
+data Course { top: Top, position: Vector, is_brushing: Bool }
 
-fn Visit.course(self) -> Course { Course { top: @top, position: @position } }
+fn Visit.course(self) -> Course {
+  Course { top: @top, position: @position, is_brushing: @is_brushing }
+}
 
 // The rim's 20 mm reach a standing pin's 9.
 spec fn Course.topples(self, pin: Pin) -> Bool {
   not pin.is_down() and (pin.spot.position - @position).length() < 29.0
 }
 
-// A wall pushes the top out of itself, and kicks it unless it's already leaving or its rim is down.
+fn Course.after_walls(self, walls: [Wall]) -> Course {
+  if find_contact(walls, @position, 20.0) is none { return Course { ..self, is_brushing: false } }
+  @after_wall(walls).after_wall(walls)
+}
+
+// A wall pushes the top out of itself. While the top is upright, it's kicked as a brush begins, and
+// again whenever it presses in.
 fn Course.after_wall(self, walls: [Wall]) -> Course {
   contact = find_contact(walls, @position, 20.0) else return self
   normal = Normal.facing(contact.outward)
   var top = @top
-  if top.is_upright() and top.velocity.approach(normal) > 0 { _ = top.brush_wall(normal) }
-  Course { top, position: contact.point + contact.outward * 20.0 }
+  if top.is_upright() and (not @is_brushing or top.velocity.approach(normal) > 0) {
+    _ = top.brush_wall(normal)
+  }
+
+  Course { top, position: contact.point + contact.outward * 20.0, is_brushing: true }
 }
 
 // The rim's 20 mm reach the basket's 40.

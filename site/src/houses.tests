@@ -129,3 +129,10 @@ test "records that can't be read are treated as none" {
   tab.reload()
   expect text_of(tab, ".best") == "–" and tab.is_enabled("Launch")
 }
+
+test "the lowest best that can be read doesn't blank the scoreboard" {
+  tab = open_game()
+  save_records(tab, `{"cottage":-9223372036854775808}`)
+  tab.reload()
+  expect text_of(tab, ".best") == "−9223372036854775808" and text_of(tab, ".score") == "0"
+}

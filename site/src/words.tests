@@ -9,3 +9,8 @@ test "the news says what the last visit did" {
 
   expect news(played(:cottage, [launch])) == sentence
 }
+
+test "any number can be written, and reads back as itself" (value: Int) {
+  written = number(value)
+  expect not written.has('-') and written.replace("−", "-").to_int() == value
+}

@@ -5,9 +5,7 @@ import ./rules/visit { waking_penalty }
 import ./rules/top { Spin, Tip }
 
 // A number with a proper minus sign.
-pub fn number(value: Int) -> Text {
-  if value < 0 { "−{-value}" } else { "{value}" }
-}
+pub fn number(value: Int) -> Text { "{value}".replace("-", "−") }
 
 expect number(-20) == "−20" and number(0) == "0"
 

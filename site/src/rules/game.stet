@@ -31,6 +31,9 @@ pub type Game {
     @visits.size == visits_in_a_game and @visits.all(visit => visit.is_over())
   }
   claim every method except [hand_in] { @is_handed_in == old @is_handed_in }
+  claim every method {
+    identical(@plan, old @plan) and identical(@walls, old @walls)
+  }
   // Nothing reopens or rewrites a visit that has ended.
   claim every method {
     @house == old @house and @visits.size >= old @visits.size and every i, visit in old @visits {
@@ -40,6 +43,10 @@ pub type Game {
 
 pub fn Game.new(house: House) -> Game {
   claim result.house == house and result.visits.is_empty() and not result.is_handed_in
+
+  // It's set up just as the house's plan says.
+  claim identical(result.plan, house.plan()) and identical(result.walls, result.plan.obstacles())
+  claim identical(result.rack, Rack(result.plan.spots))
 
   plan = house.plan()
   Game { house, walls: plan.obstacles(), rack: Rack(plan.spots), plan }
@@ -68,7 +75,7 @@ pub fn Game.launch(edit self, launch: Launch) {
     @phase() == :spinning and @visits.size == old @visits.size + 1
   }
 
-  // The new top has the tip, the spin and the throw that the player chose.
+  // The new top is the one that the launch gives, so it has the chosen tip and spin.
   claim if old @phase() == :aiming {
     visit = @visits[@visits.size - 1]
     visit.launch == launch and identical(visit.top, launch.top())
@@ -86,6 +93,11 @@ pub fn Game.step(edit self) -> List<Event> {
   claim @visits.size == old @visits.size
   claim if old @phase() == :spinning {
     @visits[@visits.size - 1].ticks == (old @visits)[@visits.size - 1].ticks + 1
+  }
+
+  // That tick is played among the game's own walls, and beside its own basket.
+  claim before Visit.step(_, plan, walls, _, _) {
+    identical(plan, old @plan) and identical(walls, old @walls)
   }
 
   // A waking is never taken back, so nor is its penalty.

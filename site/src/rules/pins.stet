@@ -36,6 +36,8 @@ pub type Rack { pub readonly pins: List<Pin>, pub readonly points: Int }
 
 pub fn Rack.new(spots: [Spot]) -> Rack {
   claim result.points == 0 and result.pins.all(pin => not pin.is_down())
+  claim result.pins.size == spots.size
+  claim every i, spot in spots { identical(result.pins[i].spot, spot) }
 
   Rack { pins: spots.map(spot => Pin { spot }), points: 0 }
 }

@@ -11,22 +11,28 @@ It's written in Stet, whose pages are experimental. It has only been tried in Ch
     stet test           # runs the tests, some of them in Chromium
     stet release        # writes the site to site/dist
 
+## Questions for the owner
+
+- **Should a pin that only drifts into something count?** Today, one that's going at 45 mm a second or less topples nothing and wakes nobody, and it can come to rest overlapping a standing pin. That happens in about one visit in 600, and far more rarely at the basket. Counting every touch would change those visits' scores.
+- **Should a reload keep a game that's under way?** Today it's lost with no warning, though **Start again** asks first. The page could have the browser ask, or save the launches and replay them.
+- **Is a kick of 1 mm a second enough?** A top that's already outrunning its rim gets just that, and pays for it, with no sparks or sound. Nearly half of all kicks are like this. A least kick that can be seen would change most paths.
+
 ## The rules, and how they're checked
 
-The top's speed and energy are whole numbers, so the proofs about them are exact. All the proofs cover calls that return, and it isn't proved that no call panics. The game moves in ticks, 120 to a second, and things touch only if they overlap in one.
+The top's speed and energy are whole numbers, so the proofs about them are exact. All the proofs cover calls that return, and it isn't proved that no call panics. The game moves in ticks, 120 to a second, and things touch only if they overlap in one. A skidding pin is given half a millimeter more.
 
 | Rule | Proved | Only tested |
 |-|-|-|
-| Each pin scores or penalizes exactly once, when it falls | At every tick, the score is the value of the pins that are down, less 50 for each visit that woke the chinchilla. No pin stands up again or changes its value during a game | |
-| A standing pin falls when it's touched | It falls in the tick that the top rolls into it, or that another pin crashes into it while clear of the top. No pin falls unless the top or another pin is within reach of it | How far things move in a tick, and the measuring of distance. That no pin stands where a wall could push the top into it |
-| Every bump of the basket wakes the chinchilla | She wakes in the tick that the top rolls into it or a wall pushes it there, or that a pin is found to crash into it. Otherwise she sleeps on, unless a pin is lying against it. A waking is never taken back | Finding whether a pin is about to crash into it, and at what speed |
-| A wall's kick follows the spin | Every brush with a wall gives some kick, in the direction that the spin would roll the top. The spin never reverses. A tick in which the top topples no pin ends with the kick of each wall that it ran into while upright, up to the two of a corner, and with no other. If the top is in any wall, a contact is found | How far off a wall is, which way it faces, which of two is met first, and how hard the kick is. That the top can't meet a standing pin and a wall in one tick, and that a game uses all of its house's walls |
+| Each pin scores or penalizes exactly once, when it falls | A game starts with each of its house's pins standing. At every tick, the score is the value of the pins that are down, less 50 for each visit that woke the chinchilla. No pin stands up again or changes its value during a game | |
+| A standing pin falls when it's hit | It falls in the tick that the top rolls into it or another pin crashes into it, and in no other. A pin crashes into something just when it's heading for it, and its slide in that tick ends within reach at over 45 mm a second | How far things move in a tick, and the measuring of distance and direction. That no pin stands where a wall could push the top into it |
+| A bump of the basket wakes the chinchilla | She wakes in the tick that the top rolls into it, a wall pushes the top there, or a pin crashes into it, and in no other. A waking is never taken back | The same measuring, and where a wall pushes the top to |
+| A wall's kick follows the spin | While the top is upright, every brush with a wall begins with a kick, in the direction that the spin would roll the top. It gets another whenever it presses into a wall, up to the two of a corner in one tick, and no others. That much is proved of ticks in which the top topples no pin. The spin never reverses. If the top is in any wall, a contact is found | How far off a wall is, which way it faces, which of two is met first, and how hard the kick is. That the top can't meet a standing pin and a wall in one tick, and that a house's plan gives all of its walls |
 | The kick is paid for out of the top's energy | The spin loses more energy than the kick adds to a plain bounce. The top's whole energy falls at every brush and in every tick | |
 | The top wobbles more widely as it tires | Every tick takes some spin, and leaves the top leaning no less | That its path and its trail swing ever wider, which is measured on a floor with no walls |
-| The turn ends when the rim touches the floor | A visit is over just when the top leans far enough for that, which is within a minute of the game's time. With less spin it never leans less. After that, nothing moves or scores until the next launch | That the top is drawn at that angle |
+| The turn ends when the rim touches the floor | A visit is over just when the top leans far enough for that, which is within a minute of the game's time. With less spin it never leans less. After that, nothing changes place or scores until the next launch | That the top is drawn at that angle. It's then drawn rolling to rest on the spot |
 | A visit wins or loses points only for what its own top set going | Every pin is still between visits, and at each launch. A still pin crashes into nothing, and a tick that finds a pin still leaves it in the same place | That, over a whole visit, a lying pin stays still until the top touches it, and that each fall and each waking traces back to that top |
 | The player can only watch | A launch changes nothing while a top is spinning, or after the third. Otherwise it sends a top with the chosen tip and spin. A visit that has ended never changes | That the top sets off with the chosen aim and throw, that the controls are locked, and that hurrying and the frame rate don't change the result |
-| A finished game's score is entered once, and an unfinished game's never | A game hands in its house and score just once, and only after its third rim is down. The page enters nothing else in the records. Entering a score never lowers a house's best, or changes another house's | That the page asks for the score as soon as the game ends, and saves it once. That two tabs keep each other's scores |
+| A finished game's score is entered once, and an unfinished game's never | A game hands in its house and score just once, and only after its third rim is down. Only the function that takes that score, and the sound's switch, can save anything. Entering a score never lowers a house's best, or changes another house's | That the page asks for the score as soon as the game ends, saves it once, and changes the records in no other way as it does so. That two tabs keep each other's scores |
 
 The proof about the page rests on Stet's experimental model of one.
 
@@ -35,12 +41,13 @@ All the rest is only tested: that nothing gets through a wall, that the dots mat
 ## What the brief left open
 
 - A game is three visits, and fallen pins stay down.
-- A skidding pin can knock down another, which counts as usual. It has to be going faster than 45 mm a second, for that or to wake the chinchilla. A slower one only drifts.
+- A skidding pin can knock down another, which counts as usual. It has to be going faster than 45 mm a second, for that or to wake the chinchilla. A slower one only drifts. A pin does no harm to something that it's moving away from, even if it was lying against it.
 - When the rim touches the floor, each fallen pin stops just where it is, however fast it was going. It stays there until a later top touches it and sweeps it aside. That's worth no points in itself, but any pin that it then topples counts for the later visit, and so does waking the chinchilla.
 - The chinchilla wakes if the top or a skidding pin bumps her basket. That costs 50, at most once in a visit. It doesn't end the turn, since only the rim does that, and she's asleep again at the next launch.
+- A brush lasts for as long as the rim stays against some wall. So in a corner, the second wall adds no kick if the first has already turned the top away from it.
 - Furniture and the basket kick like walls. Pins don't kick, and nor does a wall once the rim is down.
 - A harder throw leaves less spin.
-- Each house's best score and the choice of sound are kept in the browser. A game that's given up isn't scored, and one that's under way is lost on a reload.
+- Each house's best score and the choice of sound are kept in the browser. A game that's given up isn't scored.
 
 ## The code
 

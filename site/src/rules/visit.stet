@@ -291,26 +291,33 @@ fn Visit.brush_walls(edit self, walls: [Wall], basket: Vector, edit events: List
   claim @woke_chinchilla
     == (old @woke_chinchilla or is_pushed_into_basket(old @position, basket, walls))
 
-  was_brushing = replace(edit @is_brushing, false)
-  for _ in 0..2 {
-    contact = find_contact(walls, @position, F64(rim_radius)) else return
-    is_new = not was_brushing and not @is_brushing
-    @is_brushing = true
-    @position = contact.point + contact.outward * F64(rim_radius)
-
-    // A wall can push the top into the basket, which may then push it out again in the same tick.
-    if @is_against(basket) { @wake_chinchilla(edit events) }
-
-    // A top that grazes a doorpost may already be leaving it by the end of the tick.
-    normal = Normal.facing(contact.outward)
-    if @top.is_upright() and (is_new or @top.velocity.approach(normal) > 0) {
-      kick = @top.brush_wall(normal) * @top.spin.sign
-
-      // The wobble makes no two kicks quite alike, which keeps a top from circling a room for ever.
-      @swerve = @top.tip.swerve * (1.0 + 0.4 * @wobble.sin())
-      events.push(:kick(contact.point, contact.outward.turned_right() * F64(kick)))
-    }
+  if @meet_wall(walls, basket, edit events) {
+    _ = @meet_wall(walls, basket, edit events)
+  } else {
+    @is_brushing = false
   }
+}
+
+// Returns false if the top isn't in any wall.
+fn Visit.meet_wall(edit self, walls: [Wall], basket: Vector, edit events: List<Event>) -> Bool {
+  contact = find_contact(walls, @position, F64(rim_radius)) else return false
+  @position = contact.point + contact.outward * F64(rim_radius)
+
+  // A wall can push the top into the basket, which may then push it out again in the same tick.
+  if @is_against(basket) { @wake_chinchilla(edit events) }
+
+  // A top that grazes a doorpost may already be leaving it as the brush begins.
+  normal = Normal.facing(contact.outward)
+  if @top.is_upright() and (not @is_brushing or @top.velocity.approach(normal) > 0) {
+    kick = @top.brush_wall(normal) * @top.spin.sign
+
+    // The wobble makes no two kicks quite alike, which keeps a top from circling a room for ever.
+    @swerve = @top.tip.swerve * (1.0 + 0.4 * @wobble.sin())
+    events.push(:kick(contact.point, contact.outward.turned_right() * F64(kick)))
+  }
+
+  @is_brushing = true
+  true
 }
 
 fn Visit.leave_trail(edit self, plan: Plan) {

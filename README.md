@@ -32,7 +32,7 @@ The top's speed and energy are whole numbers, so the proofs about them are exact
 | The turn ends when the rim touches the floor | A visit is over just when the top leans far enough for that, which is within a minute of the game's time. With less spin it never leans less. After that, nothing changes place or scores until the next launch | That the top is drawn at that angle. It's then drawn rolling to rest on the spot |
 | A visit wins or loses points only for what its own top set going | Every pin is still between visits, and at each launch. A still pin crashes into nothing, and a tick that finds a pin still leaves it in the same place | That, over a whole visit, a lying pin stays still until the top touches it, and that each fall and each waking traces back to that top |
 | The player can only watch | A launch changes nothing while a top is spinning, or after the third. Otherwise it sends a top with the chosen tip and spin. A visit that has ended never changes | That the top sets off with the chosen aim and throw, that the controls are locked, and that hurrying and the frame rate don't change the result |
-| A finished game's score is entered once, and an unfinished game's never | A game hands in its house and score just once, and only after its third rim is down. Only the function that takes that score, and the sound's switch, can save anything. Entering a score never lowers a house's best, or changes another house's | That the page asks for the score as soon as the game ends, saves it once, and changes the records in no other way as it does so. That two tabs keep each other's scores |
+| A finished game's score is entered once, and an unfinished game's never | A game hands in its house and score just once, and only after its third rim is down. Only the function that takes that score, and the sound's switch, can save through Stet's storage slots. Entering a score never lowers a house's best, or changes another house's | That the page asks for the score as soon as the game ends, saves it once, and changes the records in no other way as it does so. That two tabs keep each other's scores |
 
 The proof about the page rests on Stet's experimental model of one.
 

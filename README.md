@@ -11,11 +11,21 @@ It's written in Stet, whose pages are experimental. It has only been tried in Ch
     stet test           # runs the tests, some of them in Chromium
     stet release        # writes the site to site/dist
 
-## Questions for the owner
+## The album
 
-- **Should a pin that only drifts into something count?** Today, one that's going at 45 mm a second or less topples nothing and wakes nobody, and it can come to rest overlapping a standing pin. That happens in about one visit in 600, and far more rarely at the basket. Counting every touch would change those visits' scores.
-- **Should a reload keep a game that's under way?** Today it's lost with no warning, though **Start again** asks first. The page could have the browser ask, or save the launches and replay them.
-- **Is a kick of 1 mm a second enough?** A top that's already outrunning its rim gets just that, and pays for it, with no sparks or sound. Nearly half of all kicks are like this. A least kick that can be seen would change most paths.
+These must always hold:
+
+- A score shown for a kept or sent game is just what its launches score when played by hand.
+- Watching a game, or opening a link, never changes an album or a best.
+- An album never loses a game, except its fifth to a better one.
+
+Each house keeps its five best finished games, highest first, and the earlier first where scores are equal. The same launches in the same order are kept only once. Two tabs keep each other's games. An entry that can't be read is left out, and costs no other entry or best. A best from before the album stays, but has no entry.
+
+- **Watch** replays a game in a clean house, with the launch controls locked. **Stop** leaves for a new game without asking.
+- **Try again from** visit 1, 2 or 3 starts a game with the earlier visits already made. Once finished, it counts like any other.
+- **Copy link** gives an address that holds the house and the three launches, and shows it if the browser won't copy it. Opening it shows that game's score, with **Watch** and **Beat it**. The score to beat lasts until another house is chosen or the page is reloaded. A sent game enters neither album nor bests, and can't be tried again. A link that doesn't hold a house and exactly three allowed launches gets a message and an ordinary new game.
+
+Any of these asks first if it would end a game that's under way. The top waits behind anything that covers the house.
 
 ## The rules, and how they're checked
 
@@ -46,8 +56,9 @@ All the rest is only tested: that nothing gets through a wall, that the dots mat
 - The chinchilla wakes if the top or a skidding pin bumps her basket. That costs 50, at most once in a visit. It doesn't end the turn, since only the rim does that, and she's asleep again at the next launch.
 - A brush lasts for as long as the rim stays against some wall. So in a corner, the second wall adds no kick if the first has already turned the top away from it.
 - Furniture and the basket kick like walls. Pins don't kick, and nor does a wall once the rim is down.
+- A top that's already outrunning its rim gets a kick of just 1 mm a second, with no sparks or sound.
 - A harder throw leaves less spin.
-- Each house's best score and the choice of sound are kept in the browser. A game that's given up isn't scored.
+- Each house's best score and the choice of sound are kept in the browser. A game that's given up isn't scored, and a reload loses one that's under way.
 
 ## The code
 

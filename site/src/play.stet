@@ -50,13 +50,21 @@ task foresee {
 
 pub var effects: List<Effect> = []
 
+// What's open over the house.
+pub type Cover = help
+
+pub var cover: Cover? = none
+
+pub fn open(cover: Cover) { @cover = cover }
+pub fn uncover() { @cover = none }
+
 // Time that has passed, but doesn't yet add up to a tick.
 var spare_seconds = 0.0
 
 // The game always moves in whole ticks, so a launch takes the same path at any frame rate.
 pub fn pass_time(seconds: F64) {
-  // The game mustn't finish behind the question of whether to give it up.
-  if start_game.running { return }
+  // The game waits behind whatever covers it, including the question of whether to give it up.
+  if @cover is not none or start_game.running { return }
 
   @spare_seconds += if @is_hurrying and @phase == :spinning { seconds * 4.0 } else { seconds }
   while @spare_seconds >= tick_seconds {

@@ -1,4 +1,4 @@
-import test_tabs { BrowserTab, css, wait }
+import test_tabs { BrowserTab, becomes_true, css, wait }
 import ./helpers { brightness_at, choose, open_game, pay_visit, sample_game, text_of }
 import ./rules/launch { Launch }
 import ./rules/vector { at }
@@ -93,4 +93,20 @@ test "a top waits while its tab is hidden" {
   tab.show()
   wait(1s)
   expect tab.is_visible("Off it goes. All you can do now is watch.")
+}
+
+test "a top waits behind the help, and then scores what it would have anyway" {
+  set_time_limit(120s)
+  tab = open_game()
+  pay_visit(tab, sample_game[0])
+  choose(tab, sample_game[1])
+  tab.click("Launch")
+  wait(1s)
+  tab.click("How to play")
+  spin = text_of(tab, ".spin")
+  wait(10s)
+  tab.click("Back to the house")
+  expect text_of(tab, ".spin") == spin and spin != "0%"
+  expect becomes_true(16s, () => tab.is_enabled("Launch"))
+  expect text_of(tab, ".points") == "+70 | +5"
 }

@@ -2,21 +2,20 @@ import icons { Icon }
 import widgets/dialog
 import widgets/shortcuts
 import ../keys
+import ../play
 import ../rules/visit { waking_penalty }
 
 pub view Help() {
-  var is_open = false
-
   <button
     class="ghost icon"
     aria-label="How to play"
     data-tip="How to play"
-    on.click={@is_open = true}
+    on.click={play.open(:help)}
   >
     <Icon name={icons.circle_question_mark}/>
   </button>
-  if @is_open {
-    <dialog.Dialog aria-label="The rules" on.close={@is_open = false}>
+  if play.cover == :help {
+    <dialog.Dialog aria-label="The rules" on.close={play.uncover()}>
       <div class="help">
         <h2 tabindex="-1" autofocus>"How to play"</h2>
         <p>
@@ -39,7 +38,7 @@ pub view Help() {
           <li>"The top wobbles more as it tires. The turn ends when its rim touches the floor."</li>
         </ul>
         <div class="keys"><shortcuts.Sheet commands={keys.commands}/></div>
-        <button class="primary" on.click={@is_open = false}>"Back to the house"</button>
+        <button class="primary" on.click={play.uncover()}>"Back to the house"</button>
       </div>
     </dialog.Dialog>
   }

@@ -52,8 +52,10 @@ dialog:has(.help) { width: min(38rem, 100vw - 2rem) }
   main { grid-template: "header" auto "board" auto "panel" 1fr / minmax(0, 1fr); gap: 0.25rem }
   .board { position: static; height: auto; margin-inline: -0.75rem }
   .board canvas { max-width: calc(70dvh * 840 / 664); margin-inline: auto }
+}
 
-  /* On a narrow screen, Launch and the score come straight after the house. */
+/* On a narrow screen or a low one, Launch and the score come first, to be in view with the house. */
+@media (max-width: 700px), (orientation: portrait), (max-height: 600px) {
   .panel .launcher { display: contents }
   .panel :is(.go, .ending) { order: -3 }
   .panel .scoreboard { order: -2 }

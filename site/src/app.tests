@@ -108,3 +108,14 @@ test "an earlier trail still shows after the next launch, though more faintly" {
   wait(500ms)
   expect fresh + 30 < brightness_at(tab, place) < dust - 30
 }
+
+test "on a phone that's held sideways, Launch is in view with the whole house" {
+  (width, height) = each((800, 390), (667, 375), (932, 430))
+  tab = open_game()
+  tab.resize(width, height)
+  for box in [tab.bounding_box("Launch"), tab.bounding_box(css("canvas"))] {
+    expect box.y >= 0.0 and box.y + box.height <= F64(height)
+  }
+
+  expect not tab.overflows_horizontally(css("html"))
+}

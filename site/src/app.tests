@@ -1,6 +1,7 @@
 import test_tabs { BrowserTab, becomes_true, css, wait }
 import ./helpers { brightness_at, choose, color_at, open_game, pay_visit, played, sample_game }
 import ./paint/camera { project }
+import ./rules/houses { House }
 import ./rules/launch { Launch }
 import ./rules/vector { at }
 
@@ -11,6 +12,29 @@ test "the house is drawn with a wall between two rooms, and a gap for their door
   wall = color_at(tab, 280.0, 560.0)
   doorway = color_at(tab, 280.0, 478.0)
   expect (wall.r, wall.g, wall.b) == (236, 211, 162) and doorway.r < 200
+}
+
+test "every doorway has a dark rug, whose arrow points through it" {
+  house = each(House.cottage, House.townhouse, House.manor)
+  plan = house.plan()
+  tab = open_game()
+  tab.click(css(".street .title", text: house.title))
+  tab.type("Aim", "85")
+  tab.type("Throw", "1")
+  wait(500ms)
+  for door in plan.doors {
+    is_side_door = plan.room_at(door - at(1.0, 0.0)) != plan.room_at(door + at(1.0, 0.0))
+    (middle, through) = if is_side_door {
+      (door - at(0.0, 9.0), at(1.0, 0.0))
+    } else {
+      (door, at(0.0, 1.0))
+    }
+
+    beside = project(middle + through.turned_right() * 18.0)
+    rug = color_at(tab, beside.x, beside.y)
+    expect rug.r > rug.g + 30 and rug.g < 110
+    expect brightness_at(tab, project(middle + through * 8.0)) > 520
+  }
 }
 
 test "the best pin is gold, and a penalty pin is black" {

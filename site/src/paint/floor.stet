@@ -1,9 +1,10 @@
 // The floors of the rooms. The same seed is used each time, so a floor always has the same grain.
 import browser
+import math { pi }
 import random { Rng }
-import ../rules/house { Plan, Room, Wall, depth, doorstep, width }
+import ../rules/house { Plan, Room, Wall, depth, door_width, doorstep, width }
 import ../rules/vector { Vector, at }
-import ./pen { Pen, box, line, on_floor, oval, serif }
+import ./pen { Pen, box, line, moved_to, on_floor, oval, serif }
 
 pub fn paint_floors(pen: Pen, plan: Plan) {
   var rng = random.new(1)
@@ -13,6 +14,7 @@ pub fn paint_floors(pen: Pen, plan: Plan) {
     for room in plan.rooms { paint_room(pen, room, edit rng) }
     for wall in plan.walls() { paint_shade(pen, wall) }
     paint_doormat(pen)
+    for door in plan.doors { paint_runner(pen, plan, door) }
   })
 }
 
@@ -82,6 +84,24 @@ fn paint_doormat(pen: Pen) {
   oval(pen, "#6d2320", doorstep, 28.0, 28.0)
   oval(pen, "#c79a4a", doorstep, 19.0, 19.0)
   oval(pen, "#6d2320", doorstep, 17.5, 17.5)
+}
+
+// A dark rug runs through each doorway, with an arrow woven into it. A side wall is seen edge on,
+// so without one its gap is easily taken for more wall.
+fn paint_runner(pen: Pen, plan: Plan, door: Vector) {
+  is_side_door = plan.walls().any(wall => wall.from == door + at(0.0, door_width / 2.0))
+  moved_to(pen, door, () => {
+    // The near doorpost hides some of a side doorway, so the rug lies toward the far one.
+    if is_side_door { pen.translate(0, -9) } else { pen.rotate(pi / 2.0) }
+    half = if is_side_door { 33.0 } else { 40.0 }
+    box(pen, "#c79a4a", -30.0, -half, 60.0, 2.0 * half)
+    box(pen, "#4a0d14", -30.0, 3.0 - half, 60.0, 2.0 * half - 6.0)
+    for way in [-1.0, 1.0] {
+      point = at(21.0 * way, 0.0)
+      line(pen, "#e0b257", 3.0, [at(0.0, 0.0), point])
+      line(pen, "#e0b257", 3.0, [at(13.0 * way, -8.0), point, at(13.0 * way, 8.0)])
+    }
+  })
 }
 
 pub fn paint_room_names(pen: Pen, plan: Plan) {

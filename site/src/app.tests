@@ -143,3 +143,22 @@ test "on a phone that's held sideways, Launch is in view with the whole house" {
 
   expect not tab.overflows_horizontally(css("html"))
 }
+
+test "only the latest trail has pale ridges and arrowheads" {
+  launch = Launch { tip: :cork, aim: 0, throw: 1 }
+  trail = played(:cottage, [launch]).visits[0].trail.map(point => project(point))
+  across = (trail[23] - trail[21]).direction().turned_right()
+  ridge = trail[22] + across * 3.0
+  along = (trail[33] - trail[31]).direction()
+  barb = trail[32] - along * 5.0 + along.turned_right() * 3.0
+
+  tab = open_game()
+  pay_visit(tab, launch)
+  tab.click("Hurry")
+  tab.type("Aim", "80")
+  wait(500ms)
+  expect brightness_at(tab, ridge) > 520 and brightness_at(tab, barb) < 220
+  tab.click("Launch")
+  wait(500ms)
+  expect [ridge, barb].all(place => 300 < brightness_at(tab, place) < 460)
+}

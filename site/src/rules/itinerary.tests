@@ -1,0 +1,38 @@
+import ../helpers { sample_game }
+
+// Albums and links hold codes like this one, so it has to go on being read.
+const sample_code = "cottage/cork,24,5,clockwise/bead,28,5,clockwise/needle,-40,8,counterclockwise"
+
+test "a code has the house, and then each launch" {
+  itinerary = Itinerary { house: :cottage, launches: sample_game }
+  expect itinerary.code() == sample_code and Itinerary.from_code(sample_code) == itinerary
+}
+
+test "any itinerary reads back from its code, and none from a code that's cut short" (
+  itinerary: Itinerary,
+) {
+  code = itinerary.code()
+  expect Itinerary.from_code(code) == itinerary
+  for size in 0..code.size { expect Itinerary.from_code(code[..size]) is none }
+}
+
+test "a code has to hold a house and exactly three allowed launches" {
+  (right, wrong) = each(
+    ("cottage", "castle"),
+    ("cottage/", ""),
+    ("cork", "spike"),
+    ("counterclockwise", "sideways"),
+    (",24,", ",86,"),
+    (",24,", ",-86,"),
+    (",24,", ",24.5,"),
+    (",24,", ",,"),
+    (",24,", ",99999999999999999999,"),
+    (",8,", ",0,"),
+    (",8,", ",11,"),
+    (",8,", ",8,8,"),
+    ("counterclockwise", "clockwise/"),
+    ("counterclockwise", "clockwise/cork,24,5,clockwise"),
+  )
+
+  expect Itinerary.from_code(sample_code.replace(right, wrong)) is none
+}

@@ -65,4 +65,7 @@ pub const sample_game = [
   Launch { tip: :needle, spin: :counterclockwise, aim: -40, throw: 8 },
 ]
 
+// The sample game with another last launch.
+pub fn ending_with(last: Launch) -> [Launch; 3] { [sample_game[0], sample_game[1], last] }
+
 pub fn text_of(tab: BrowserTab, selector: Str) -> Text { tab.texts(css(selector)).join(" | ") }

@@ -52,6 +52,17 @@ pub fn Game.new(house: House) -> Game {
   Game { house, walls: plan.obstacles(), rack: Rack(plan.spots), plan }
 }
 
+// The game as it stands once each of these launches has been played out.
+pub fn Game.after(house: House, launches: [Launch]) -> Game {
+  var game = Game(house)
+  for launch in launches {
+    game.launch(launch)
+    while game.phase() == :spinning { _ = game.step() }
+  }
+
+  game
+}
+
 pub fn Game.phase(self) -> Phase {
   claim (result == :finished) == (@visits.count(visit => visit.is_over()) == 3)
 

@@ -187,3 +187,22 @@ test "the pins that lie in the study are still there a second after the next lau
   _ = game.play_out(launch)
   expect game.visits.map(visit => visit.points()) == [70, 25, 0]
 }
+
+test "a game that's played at once goes as it does by hand, however long the player takes to aim" (
+  house: House,
+  turns: [(u8, Launch); 3],
+) {
+  var by_hand = Game(house)
+  for (idle_ticks, launch) in turns {
+    for _ in 0..idle_ticks { _ = by_hand.step() }
+    _ = by_hand.play_out(launch)
+  }
+
+  at_once = Game.after(house, turns.map(turn => turn.1))
+  expect at_once.score() == by_hand.score()
+  expect at_once.rack.pins.map(pin => pin.position())
+    == by_hand.rack.pins.map(pin => pin.position())
+  for i, visit in at_once.visits {
+    expect visit.points() == by_hand.visits[i].points() and visit.trail == by_hand.visits[i].trail
+  }
+}

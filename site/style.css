@@ -46,7 +46,7 @@ button:not(.primary, .danger, .ghost):enabled:hover { background: rgb(255 255 25
 button:not(.ghost)[aria-pressed="true"] { box-shadow: inset 0 0 0 2px var(--brass); color: #ffe9b0 }
 .panel button.primary { height: 2.75rem; font: 700 1.2rem var(--font-heading) }
 
-dialog:has(.help) { width: min(38rem, 100vw - 2rem) }
+dialog:has(.help, .album) { width: min(38rem, 100vw - 2rem) }
 
 @media (max-width: 700px), (orientation: portrait) {
   main { grid-template: "header" auto "board" auto "panel" 1fr / minmax(0, 1fr); gap: 0.25rem }

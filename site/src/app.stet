@@ -1,11 +1,13 @@
 import icons { Icon }
 import widgets/dialog
 import widgets/tooltips
+import ./albums
 import ./keys
 import ./play
 import ./rules/game { FinalScore }
 import ./rules/records { Records }
 import ./sound
+import ./views/album { AlbumButton }
 import ./views/board { Board }
 import ./views/ending { Ending }
 import ./views/guest_book { GuestBook }
@@ -14,19 +16,25 @@ import ./views/launcher { Launcher }
 import ./views/scoreboard { Scoreboard }
 import ./views/street { Street }
 
-// All that's ever entered in the records is the final score that a game has handed in.
+// All that's ever entered in the records or an album is what a finished game has handed in.
 claim before Records.enter(_, house, score) {
-  any FinalScore.open returned opened { opened == (house, score) }
+  any FinalScore.open returned opened { opened.0.house == house and opened.1 == score }
+}
+
+claim before albums.keep(itinerary) {
+  any FinalScore.open returned opened { opened.0 == itinerary }
 }
 
 claim never uses FinalScore.open except [play.keep_score]
 claim never uses Records.enter except [play.keep_score]
+claim never uses albums.keep except [play.keep_score]
 claim never uses Storage.set except [play.keep_score, sound.toggle_mute]
 
 view Page() {
   <main class="dark" on.keydown={keys.press(event)}>
     <header>
       <h1>"The Top Goes Visiting"</h1>
+      <AlbumButton/>
       <RestartButton/>
       <SoundButton/>
       <Help/>

@@ -2,6 +2,7 @@ import test_tabs { BrowserTab, TestColor, becomes_true, css, open_tab, role, wai
 import ./paint/camera { project }
 import ./rules/game { Game }
 import ./rules/houses { House }
+import ./rules/itinerary { Itinerary }
 import ./rules/launch { Launch }
 import ./rules/vector { Vector }
 import ./words
@@ -69,3 +70,21 @@ pub const sample_game = [
 pub fn ending_with(last: Launch) -> [Launch; 3] { [sample_game[0], sample_game[1], last] }
 
 pub fn text_of(tab: BrowserTab, selector: Str) -> Text { tab.texts(css(selector)).join(" | ") }
+
+pub fn house_button(title: Str) -> Text { css(".street button .title", text: title) }
+
+// Saves games in the cottage, in this order, as another tab would.
+pub fn save_games(tab: BrowserTab, games: [[Launch; 3]], is_heard: Bool = true) {
+  for number, launches in games {
+    code = Itinerary { house: :cottage, launches }.code()
+    tab.store(:local, "album/{code}", "{number}", is_heard: is_heard)
+  }
+}
+
+// Opens the album, reads it and closes it.
+pub fn album_scores(tab: BrowserTab) -> List<Text> {
+  tab.click("Album")
+  scores = tab.texts(css(".entry .total"))
+  tab.click("Back to the house")
+  scores
+}

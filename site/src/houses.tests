@@ -1,11 +1,11 @@
 import test_tabs { BrowserTab, becomes_true, css, role, wait }
-import ./helpers { choose, color_at, open_game, pay_visit, played, sample_game, text_of }
+import ./helpers {
+  choose, color_at, house_button, open_game, pay_visit, played, sample_game, text_of,
+}
 import ./rules/houses { House }
 import ./rules/launch { Launch }
 
 with test_tabs
-
-fn house_button(title: Str) -> Text { css(".street button .title", text: title) }
 
 fn chosen_house(tab: BrowserTab) -> Text { text_of(tab, ".street [aria-pressed=true] .title") }
 

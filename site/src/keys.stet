@@ -13,6 +13,7 @@ pub type Action =
   | reverse_spin
   | hurry
   | new_game
+  | album
   | mute
 
 pub const commands: List<Command<Action>> = [
@@ -25,6 +26,7 @@ pub const commands: List<Command<Action>> = [
   Command { id: :next_tip, label: "Change the tip", keys: "t" },
   Command { id: :reverse_spin, label: "Reverse the spin", keys: "s" },
   Command { id: :new_game, label: "Start again", keys: "n" },
+  Command { id: :album, label: "Open the album", keys: "a" },
   Command { id: :mute, label: "Sound on or off", keys: "m" },
 ]
 
@@ -48,6 +50,7 @@ fn perform(chosen: Action) {
       play.choose_spin(if next.spin == :clockwise { :counterclockwise } else { :clockwise })
     :hurry => play.toggle_hurry()
     :new_game => play.start_game(play.game.house)
+    :album => play.open(:album)
     :mute => sound.toggle_mute()
   }
 }

@@ -1,7 +1,9 @@
 // The game that's being played, and the launch that the player is getting ready.
 import storage
 import widgets/dialog
+import ./albums
 import ./paint/effect { Effect }
+import ./rules/album { Placing }
 import ./rules/game { FinalScore, Game }
 import ./rules/houses { House }
 import ./rules/launch { Aim, Launch, Throw }
@@ -25,8 +27,9 @@ live records = storage.slot("records", Records {})
 // No finished game is left waiting for its score to be entered.
 tested claim @game.is_handed_in == (@phase == :finished)
 
-// Whether the game that has just finished beat an earlier best.
+// Whether the game that has just finished beat an earlier best, and how it did in the album.
 pub var is_new_best = false
+pub var placing: Placing? = none
 
 pub fn best_in(house: House) -> Int? { @records.value.best_in(house) }
 
@@ -51,7 +54,7 @@ task foresee {
 pub var effects: List<Effect> = []
 
 // What's open over the house.
-pub type Cover = help
+pub type Cover = help | album
 
 pub var cover: Cover? = none
 
@@ -88,8 +91,9 @@ fn notice(event: Event) {
 }
 
 fn keep_score(take final: FinalScore) {
-  (house, score) = final.open()
-  @is_new_best = @records.change(it => it.enter(house, score))
+  (itinerary, score) = final.open()
+  @is_new_best = @records.change(it => it.enter(itinerary.house, score))
+  @placing = albums.keep(itinerary)
 }
 
 pub fn choose_tip(tip: Tip) { prepare(Launch { ..@launch, tip }) }

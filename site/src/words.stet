@@ -1,4 +1,5 @@
 // How the page puts things into words.
+import ./rules/album { Placing }
 import ./rules/game { Game }
 import ./rules/launch { Launch }
 import ./rules/visit { waking_penalty }
@@ -75,6 +76,17 @@ pub table chinchilla_report(wakings: Int) -> Str {
   1    => "The chinchilla was woken once."
   2    => "The chinchilla was woken twice."
   else => "The chinchilla never got a wink."
+}
+
+const ordinals = ["first", "second", "third", "fourth", "fifth"]
+
+pub fn placing(result: Placing?) -> Text {
+  outcome = result else return "This browser wouldn't save it in the album."
+  match outcome {
+    :took(place, _) => "It takes {ordinals[place - 1]} place in the album."
+    :already_there => "It's already in the album."
+    :too_low => "It takes no place in the album."
+  }
 }
 
 // What the picture shows, for someone who can't see it.

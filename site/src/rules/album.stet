@@ -1,6 +1,5 @@
 // A house's five best games. Only their launches are saved, and their scores are found by playing
 // them, so the two can't disagree.
-import json { Json }
 import ./game { Game }
 import ./houses { House }
 import ./itinerary { Itinerary }
@@ -74,9 +73,8 @@ pub fn Album.enter(edit self, entry: Entry) -> Placing {
 
 // A game as it's saved. A later one has a higher number, which settles ties.
 pub data SavedGame { code: Text, number: Int }
-pub SavedGame is Json
 
-// Two tabs can each save a game at once, so there may be more than five, or one that's there twice.
+// Two tabs can each save a game at once, so there may be more than five.
 pub fn Album.new(house: House, saved: [SavedGame]) -> Album {
   var album = Album {}
   for game in saved.sorted_by(game => game.number) {

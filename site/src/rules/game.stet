@@ -1,6 +1,7 @@
 // A game is three visits to one house. Pins that fall stay down for the visits that follow.
 import ./house { Plan, Wall }
 import ./houses { House }
+import ./itinerary { Itinerary }
 import ./launch { Launch }
 import ./pins { Rack }
 import ./vector { Vector }
@@ -76,6 +77,18 @@ pub fn Game.score(self) -> Int {
   @visits.sum(visit => visit.points())
 }
 
+// There's none until the last top has been launched.
+pub fn Game.itinerary(self) -> Itinerary? {
+  claim (result is none) == (@visits.size < 3)
+  claim if result is some(itinerary) {
+    itinerary.house == @house
+      and every i, visit in @visits { itinerary.launches[i] == visit.launch }
+  }
+
+  [first, second, third] = @visits else return none
+  Itinerary { house: @house, launches: [first.launch, second.launch, third.launch] }
+}
+
 // Once she's woken, she stays up until the next launch.
 pub fn Game.is_chinchilla_awake(self) -> Bool { @visits.last()?.woke_chinchilla else false }
 
@@ -124,25 +137,28 @@ pub fn Game.step(edit self) -> List<Event> {
   @visits[@visits.size - 1].step(@plan, @walls, edit @rack, @clock)
 }
 
-// A finished game's score, on its way to the records. It can't be copied or dropped.
-pub unique type FinalScore { pub readonly house: House, pub readonly score: Int } must finish
+// A finished game and its score, on their way to the records. It can't be copied or dropped.
+pub unique type FinalScore {
+  pub readonly itinerary: Itinerary,
+  pub readonly score: Int,
+} must finish
 
 // Gives up the final score, the first time that it's asked for once the game has finished.
 pub fn Game.hand_in(edit self) -> FinalScore? {
   claim (result is not none) == (old @phase() == :finished and not old @is_handed_in)
-  claim if result is some(final) { final.house == @house and final.score == @score() }
+  claim if result is some(final) { final.itinerary == @itinerary() and final.score == @score() }
   claim identical(self, Game { ..old self, is_handed_in: old @phase() == :finished })
 
   if @phase() != :finished or @is_handed_in { return none }
   @is_handed_in = true
-  FinalScore { house: @house, score: @score() }
+  FinalScore { itinerary: try @itinerary(), score: @score() }
 }
 
-pub fn FinalScore.open(take self) -> (House, Int) {
-  claim result == (@house, @score)
+pub fn FinalScore.open(take self) -> (Itinerary, Int) {
+  claim result == (@itinerary, @score)
 
-  FinalScore { house, score } = take self
-  (house, score)
+  FinalScore { itinerary, score } = take self
+  (itinerary, score)
 }
 
 // Where a top would go in its first `ticks`, if it were launched now.

@@ -18,6 +18,7 @@ pub view Ending() {
       "{@prizes.count(pin => pin.is_down())} of the {@prizes.size} pins worth having. "
       {words.chinchilla_report(play.game.visits.count(visit => visit.woke_chinchilla))}
     </p>
+    <p class="placing">{words.placing(play.placing)}</p>
     if @next_star is some(needed) { <p class="muted">"The next star is at {needed}."</p> }
     <button class="primary" on.click={play.start_game(play.game.house)}>"Play again"</button>
   </section>

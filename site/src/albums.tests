@@ -1,0 +1,127 @@
+import test_tabs { BrowserTab, becomes_true, css, role, wait }
+import ./helpers {
+  album_scores, choose, ending_with, house_button, open_game, pay_visit, played, sample_game,
+  save_games, text_of,
+}
+import ./rules/itinerary { Itinerary }
+import ./rules/launch { Launch }
+
+with test_tabs
+
+fn album_stars(tab: BrowserTab) -> Text {
+  tab.attribute(css(".entry .stars"), "aria-label") else ""
+}
+
+test "a finished game takes a place in its own house's album, and outlasts a reload" {
+  set_time_limit(120s)
+  tab = open_game()
+  expect album_scores(tab).is_empty()
+  for launch in sample_game { pay_visit(tab, launch) }
+  expect text_of(tab, ".placing") == "It takes first place in the album."
+
+  // Albums that are already saved are in this form.
+  key = "album/cottage/cork,24,5,clockwise/bead,28,5,clockwise/needle,-40,8,counterclockwise"
+  expect tab.stored(:local, key) == "1"
+
+  tab.reload()
+  tab.press("a")
+  expect text_of(tab, ".entry .total") == "110" and album_stars(tab) == "1 of 3 stars"
+  expect text_of(tab, ".entry dd") == "+70 | +5 | +35"
+  expect tab.texts(css(".entry dt")) == [
+    "Cork, clockwise, 24° right, throw 5",
+    "Bead, clockwise, 28° right, throw 5",
+    "Needle, counterclockwise, 40° left, throw 8",
+  ]
+
+  tab.press("escape")
+  for house in ["Townhouse", "Manor"] {
+    tab.click(house_button(house))
+    expect album_scores(tab).is_empty()
+  }
+}
+
+test "a best from before the album stays, with its stars, but has no entry" {
+  set_time_limit(120s)
+  tab = open_game()
+  tab.store(:local, "records", `{"best":{"cottage":300}}`)
+  tab.reload()
+  tab.set_frame_rate(4)
+  expect text_of(tab, ".best") == "300" and album_scores(tab).is_empty()
+  expect tab.attribute(css(".street [aria-pressed=true] .stars"), "aria-label") == "3 of 3 stars"
+  for launch in sample_game { pay_visit(tab, launch) }
+  expect text_of(tab, ".placing") == "It takes first place in the album."
+  expect text_of(tab, ".best") == "300" and text_of(tab, ".ending h2") == "The visiting is over"
+  expect album_scores(tab) == ["110"]
+}
+
+test "an entry that can't be read is left out, and costs no other entry or best" {
+  set_time_limit(120s)
+  tab = open_game()
+  tab.store(:local, "records", `{"best":{"manor":155}}`)
+  save_games(tab, [ending_with(Launch { tip: :cork, aim: 30 })])
+  code = Itinerary { house: :cottage, launches: sample_game }.code()
+  for (damaged, number) in [
+    ("cottage/cork,2", "1"),
+    ("nonsense", "9223372036854775807"),
+    (code.replace("24", "86"), "2"),
+    (code.replace("24", "25"), "soon"),
+  ] {
+    tab.store(:local, "album/{damaged}", number)
+  }
+
+  expect album_scores(tab) == ["245"]
+  for launch in sample_game { pay_visit(tab, launch) }
+  tab.reload()
+  expect album_scores(tab) == ["245", "110"]
+  expect tab.stored(:local, "records") == `{"best":{"manor":155,"cottage":110}}`
+}
+
+test "two tabs that finish in one house at the same moment keep each other's games" {
+  set_time_limit(120s)
+  tabs = [open_game(), open_game()]
+  last = Launch { tip: :cork, aim: 60, throw: 10 }
+  games = [ending_with(last), [sample_game[0], Launch { tip: :cork, aim: 30 }, last]]
+  for i, tab in tabs {
+    for launch in games[i][..2] { pay_visit(tab, launch) }
+    choose(tab, last)
+  }
+
+  for tab in tabs { tab.click("Launch") }
+  expect becomes_true(16s, () => tabs.all(tab => tab.count(css(".ending")) == 1))
+  scores = games.map(game => played(:cottage, game).score()).sorted().reversed()
+  for tab in tabs { expect album_scores(tab) == scores.map(score => "{score}") }
+  tabs[0].reload()
+  expect album_scores(tabs[0]).size == 2
+}
+
+test "the fifth game goes only once a better one has been saved, even by a tab that was out of touch" {
+  set_time_limit(120s)
+  (is_full, sentence, fifth) = each(
+    (false, "It takes fifth place in the album.", "110"),
+    (true, "This browser wouldn't save it in the album.", "25"),
+  )
+
+  tab = open_game()
+  lasts = [(30, 5), (40, 8), (80, 5), (20, 5), (-50, 3)]
+  games = lasts.map(((aim, throw)) => ending_with(Launch { tip: :cork, aim, throw }))
+  save_games(tab, games, is_heard: false)
+  tab.set_storage_full(is_full)
+  for launch in sample_game { pay_visit(tab, launch) }
+  expect text_of(tab, ".placing") == sentence
+  expect tab.stored_keys(:local).count(key => key.starts_with("album/")) == 5
+  tab.reload()
+  expect album_scores(tab) == ["245", "140", "135", "125", fifth]
+}
+
+test "a top waits behind the album" {
+  tab = open_game()
+  tab.click("Launch")
+  wait(1s)
+  tab.click("Album")
+  spin = text_of(tab, ".spin")
+  wait(5s)
+  expect text_of(tab, ".spin") == spin and tab.has_text(role(:dialog), "nothing here yet")
+  tab.click("Back to the house")
+  wait(2s)
+  expect text_of(tab, ".spin") != spin
+}

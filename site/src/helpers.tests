@@ -4,7 +4,7 @@ import ./rules/game { Game }
 import ./rules/houses { House }
 import ./rules/itinerary { Itinerary }
 import ./rules/launch { Launch }
-import ./rules/vector { Vector }
+import ./rules/vector { Vector, at }
 import ./words
 
 // Few frames make a long visit cheap to test.
@@ -87,4 +87,19 @@ pub fn album_scores(tab: BrowserTab) -> List<Text> {
   scores = tab.texts(css(".entry .total"))
   tab.click("Back to the house")
   scores
+}
+
+pub fn figures(tab: BrowserTab) -> List<Text> {
+  [".score", ".visit"].map(figure => text_of(tab, figure))
+}
+
+pub fn controls(tab: BrowserTab) -> Text { text_of(tab, ".choice [aria-pressed=true], .reading") }
+
+pub fn in_entry(place: Int, selector: Str) -> Text { css(".entry:nth-child({place}) {selector}") }
+
+// The picture's brightness along two lines across the cottage, which miss all that keeps moving.
+pub fn floor_sample(tab: BrowserTab) -> List<Int> {
+  [230.0, 455.0].flat_map(y => {
+    List.filled_by(100, i => brightness_at(tab, at(170.0 + 4.0 * F64(i), y)))
+  })
 }

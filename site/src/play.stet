@@ -6,6 +6,7 @@ import ./paint/effect { Effect }
 import ./rules/album { Placing }
 import ./rules/game { FinalScore, Game }
 import ./rules/houses { House }
+import ./rules/itinerary { Itinerary }
 import ./rules/launch { Aim, Launch, Throw }
 import ./rules/motion { tick_seconds }
 import ./rules/records { Records }
@@ -18,6 +19,10 @@ import ./sound
 const foreseen_ticks = 170
 
 pub var game = Game(:cottage)
+
+// This goes up whenever one game takes another's place.
+pub var game_number = 0
+
 pub var launch = Launch { aim: 28 }
 
 pub live phase = @game.phase()
@@ -46,7 +51,7 @@ pub var path: List<Vector> = []
 
 task foresee {
   run while @phase == :aiming
-  restart on @launch, @game.house, @game.visits.size
+  restart on @launch, @game_number, @game.visits.size
 
   @path = @game.foresee(@launch, foreseen_ticks)
 }
@@ -67,7 +72,7 @@ var spare_seconds = 0.0
 // The game always moves in whole ticks, so a launch takes the same path at any frame rate.
 pub fn pass_time(seconds: F64) {
   // The game waits behind whatever covers it, including the question of whether to give it up.
-  if @cover is not none or start_game.running { return }
+  if @cover is not none or start.running { return }
 
   @spare_seconds += if @is_hurrying and @phase == :spinning { seconds * 4.0 } else { seconds }
   while @spare_seconds >= tick_seconds {
@@ -114,10 +119,16 @@ pub fn let_go() {
 
 pub fn toggle_hurry() { @is_hurrying = not @is_hurrying }
 
+// The ways that a game can begin. A retry begins with some of its visits already made.
+pub type Opening = fresh(House) | retry(itinerary: Itinerary, visits_made: Int)
+
+pub fn start_game(house: House) { start(:fresh(house)) }
+
 // Asks first if that would throw away a game that's under way.
-pub action start_game(house: House) {
+pub action start(opening: Opening) {
   skip if running
 
+  uncover()
   if @phase != :finished and not @game.visits.is_empty() {
     is_sure = await dialog.confirm(
       "Give up this game?",
@@ -129,6 +140,17 @@ pub action start_game(house: House) {
     if not is_sure { return }
   }
 
-  @game = Game(house)
+  match opening {
+    :fresh(house) => @game = Game(house)
+    :retry(itinerary, visits_made) => {
+      @game = Game.after(itinerary.house, itinerary.launches[..visits_made])
+      @launch = itinerary.launches[visits_made]
+    }
+  }
+
+  @game_number += 1
   @effects = []
+
+  // On a phone, the button that was pressed may be far below the house.
+  Window.scroll("html", 0, 0)
 }

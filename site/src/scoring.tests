@@ -1,13 +1,9 @@
-import test_tabs { BrowserTab, becomes_true, css, wait }
-import ./helpers { brightness_at, choose, open_game, pay_visit, sample_game, text_of }
+import test_tabs { becomes_true, css, wait }
+import ./helpers { brightness_at, choose, figures, open_game, pay_visit, sample_game, text_of }
 import ./rules/launch { Launch }
 import ./rules/vector { at }
 
 with test_tabs
-
-fn figures(tab: BrowserTab) -> List<Text> {
-  [".score", ".visit"].map(figure => text_of(tab, figure))
-}
 
 test "a whole game is scored and written up, and can be played again from a clean floor" {
   set_time_limit(120s)

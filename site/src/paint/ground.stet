@@ -23,26 +23,26 @@ pub type Ground {
 
   // What it shows so far. `traced` counts the points of the latest visit's trail.
   house: House,
+  game_number: Int,
   visits: Int = 0,
   traced: Size = 0,
-  clock: Int = 0,
 }
 
-pub fn Ground.new(game: Game) -> Ground {
+pub fn Ground.new(game: Game, game_number: Int) -> Ground {
   clean = new_layer()
   paint_floors(clean, game.plan)
   paint_room_names(clean, game.plan)
   polish = clean.create_pattern(clean.canvas, "no-repeat") else panic("the floor has been painted")
-  var ground = Ground { clean, polish, dusty: new_layer(), house: game.house }
+  var ground = Ground { clean, polish, dusty: new_layer(), house: game.house, game_number }
   ground.settle_dust(game)
   ground
 }
 
-// Adds whatever has happened since the last call. A clock that has gone back means a new game.
-pub fn Ground.catch_up(edit self, game: Game) {
-  if game.house != @house { self = Ground(game) }
-  if game.visits.size != @visits or game.clock < @clock { @settle_dust(game) }
-  @clock = game.clock
+// Adds whatever has happened since the last call.
+pub fn Ground.catch_up(edit self, game: Game, game_number: Int) {
+  if game.house != @house { self = Ground(game, game_number) }
+  if game.visits.size != @visits or game_number != @game_number { @settle_dust(game) }
+  @game_number = game_number
 
   visit = game.visits.last() else return
   for last in max(@traced, 1)..visit.trail.size { @plow(visit.trail[..=last]) }

@@ -7,6 +7,7 @@ import ../rules/album { Album, Entry }
 import ../rules/houses { House }
 import ../rules/records { stars_for }
 import ../words
+import ./offers { Offers }
 import ./stars { Stars }
 
 pub view AlbumButton() {
@@ -52,5 +53,6 @@ view Kept(place: Int, entry: Entry) {
         <dd>{words.signed(entry.points[i])}</dd>
       }
     </dl>
+    <Offers itinerary={entry.itinerary}/>
   </li>
 }

@@ -14,10 +14,10 @@ const longest_frame_ms = 250.0
 
 fn animate(canvas: HTMLCanvasElement) {
   pen = pen_for(canvas) else return
-  var ground = Ground(play.game)
+  var ground = Ground(play.game, play.game_number)
   var last_frame = await Window.next_frame()
   loop {
-    ground.catch_up(play.game)
+    ground.catch_up(play.game, play.game_number)
     paint_scene(pen, ground.dusty, play.game, play.launch, play.path)
     for effect in play.effects {
       paint_effect(pen, effect, play.game.plan.basket, play.game.clock)

@@ -1,6 +1,7 @@
 import ../play
 import ../rules/records { star_scores, stars_for }
 import ../words
+import ./offers { Offers }
 import ./stars { Stars }
 
 pub view Ending() {
@@ -21,5 +22,6 @@ pub view Ending() {
     <p class="placing">{words.placing(play.placing)}</p>
     if @next_star is some(needed) { <p class="muted">"The next star is at {needed}."</p> }
     <button class="primary" on.click={play.start_game(play.game.house)}>"Play again"</button>
+    if play.game.itinerary() is some(itinerary) { <Offers itinerary={itinerary}/> }
   </section>
 }

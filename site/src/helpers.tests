@@ -97,9 +97,20 @@ pub fn controls(tab: BrowserTab) -> Text { text_of(tab, ".choice [aria-pressed=t
 
 pub fn in_entry(place: Int, selector: Str) -> Text { css(".entry:nth-child({place}) {selector}") }
 
-// The picture's brightness along two lines across the cottage, which miss all that keeps moving.
+// The picture's brightness along two lines across the cottage, which miss the chinchilla and the
+// doorstep, where something is always moving.
 pub fn floor_sample(tab: BrowserTab) -> List<Int> {
   [230.0, 455.0].flat_map(y => {
     List.filled_by(100, i => brightness_at(tab, at(170.0 + 4.0 * F64(i), y)))
   })
+}
+
+pub fn watch_to_the_end(tab: BrowserTab) {
+  if tab.attribute("Hurry", "aria-pressed") != "true" { tab.click("Hurry") }
+  expect becomes_true(50s, () => not tab.is_visible("Stop"))
+}
+
+// All that the page has saved.
+pub fn saved_texts(tab: BrowserTab) -> List<(Text, Text?)> {
+  tab.stored_keys(:local).map(key => (key, tab.stored(:local, key)))
 }

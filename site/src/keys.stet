@@ -12,6 +12,7 @@ pub type Action =
   | next_tip
   | reverse_spin
   | hurry
+  | stop
   | new_game
   | album
   | mute
@@ -25,6 +26,7 @@ pub const commands: List<Command<Action>> = [
   Command { id: :throw(-1), label: "Throw softer", keys: "down" },
   Command { id: :next_tip, label: "Change the tip", keys: "t" },
   Command { id: :reverse_spin, label: "Reverse the spin", keys: "s" },
+  Command { id: :stop, label: "Stop a replay", keys: "escape" },
   Command { id: :new_game, label: "Start again", keys: "n" },
   Command { id: :album, label: "Open the album", keys: "a" },
   Command { id: :mute, label: "Sound on or off", keys: "m" },
@@ -49,6 +51,7 @@ fn perform(chosen: Action) {
     :reverse_spin =>
       play.choose_spin(if next.spin == :clockwise { :counterclockwise } else { :clockwise })
     :hurry => play.toggle_hurry()
+    :stop => play.stop_replay()
     :new_game => play.start_game(play.game.house)
     :album => play.open(:album)
     :mute => sound.toggle_mute()

@@ -23,14 +23,18 @@ pub var game = Game(:cottage)
 // This goes up whenever one game takes another's place.
 pub var game_number = 0
 
-pub var launch = Launch { aim: 28 }
+// What the controls show. The player's own choice is still there after a replay.
+pub live launch = @game.scripted_launch() else @chosen
+var chosen = Launch { aim: 28 }
 
 pub live phase = @game.phase()
+pub live can_aim = @game.awaits_player()
+pub live can_stop = @game.is_replay() and @phase != :finished
 
 live records = storage.slot("records", Records {})
 
 // No finished game is left waiting for its score to be entered.
-tested claim @game.is_handed_in == (@phase == :finished)
+tested claim @game.is_handed_in == (@phase == :finished and not @game.is_replay())
 
 // Whether the game that has just finished beat an earlier best, and how it did in the album.
 pub var is_new_best = false
@@ -78,6 +82,7 @@ pub fn pass_time(seconds: F64) {
   while @spare_seconds >= tick_seconds {
     @spare_seconds -= tick_seconds
     for event in @game.step() { notice(event) }
+    @game.follow_script()
   }
 
   if @game.hand_in() is some(final) { keep_score(final) }
@@ -109,7 +114,7 @@ pub fn aim_at(target: Vector) { prepare(@launch.aimed_at(target)) }
 
 // While a top is out, the controls go on showing how it was launched.
 fn prepare(next: Launch) {
-  if @phase == :aiming { @launch = next }
+  if @can_aim { @chosen = next }
 }
 
 pub fn let_go() {
@@ -120,16 +125,20 @@ pub fn let_go() {
 pub fn toggle_hurry() { @is_hurrying = not @is_hurrying }
 
 // The ways that a game can begin. A retry begins with some of its visits already made.
-pub type Opening = fresh(House) | retry(itinerary: Itinerary, visits_made: Int)
+pub type Opening = fresh(House) | replay(Itinerary) | retry(itinerary: Itinerary, visits_made: Int)
 
 pub fn start_game(house: House) { start(:fresh(house)) }
+
+pub fn stop_replay() {
+  if @can_stop { start_game(@game.house) }
+}
 
 // Asks first if that would throw away a game that's under way.
 pub action start(opening: Opening) {
   skip if running
 
   uncover()
-  if @phase != :finished and not @game.visits.is_empty() {
+  if @phase != :finished and not @game.visits.is_empty() and not @game.is_replay() {
     is_sure = await dialog.confirm(
       "Give up this game?",
       detail: "Its score won't be kept.",
@@ -142,9 +151,13 @@ pub action start(opening: Opening) {
 
   match opening {
     :fresh(house) => @game = Game(house)
+    :replay(itinerary) => {
+      sound.switch_on()
+      @game = Game.replay(itinerary)
+    }
     :retry(itinerary, visits_made) => {
       @game = Game.after(itinerary.house, itinerary.launches[..visits_made])
-      @launch = itinerary.launches[visits_made]
+      @chosen = itinerary.launches[visits_made]
     }
   }
 

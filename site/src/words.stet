@@ -48,6 +48,7 @@ pub fn launch_summary(launch: Launch) -> Text {
 
 // A sentence on how the game stands.
 pub fn news(game: Game) -> Text {
+  if game.is_replay() and game.visits.is_empty() { return "The replay is about to begin." }
   visit = game.visits.last()
     else return "Topple the pins, but spare the black ones, and let the chinchilla sleep."
 

@@ -3,11 +3,15 @@ import ./house { Plan, Wall }
 import ./houses { House }
 import ./itinerary { Itinerary }
 import ./launch { Launch }
+import ./motion { ticks_per_second }
 import ./pins { Rack }
 import ./vector { Vector }
 import ./visit { Event, Visit }
 
 pub const visits_in_a_game = 3
+
+// How long a replay waits before each launch.
+const pause_ticks = ticks_per_second * 5 / 4
 
 pub type Phase = aiming | spinning | finished
 
@@ -19,6 +23,9 @@ pub type Game {
   pub readonly visits: List<Visit> = [],
   pub readonly clock: Int = 0,
   pub readonly is_handed_in: Bool = false,
+
+  // What a replay plays. The player's own game has none.
+  pub readonly script: Itinerary? = none,
 }
   claim @visits.size <= visits_in_a_game
   // Only one top spins at a time.
@@ -31,6 +38,13 @@ pub type Game {
   claim if @is_handed_in {
     @visits.size == visits_in_a_game and @visits.all(visit => visit.is_over())
   }
+  // A replay makes just the launches of its script, and is never handed in.
+  claim if @script is some(script) {
+    script.house == @house
+      and not @is_handed_in
+      and every i, visit in @visits { visit.launch == script.launches[i] }
+  }
+  claim every method { @script == old @script }
   claim every method except [hand_in] { @is_handed_in == old @is_handed_in }
   claim every method {
     identical(@plan, old @plan) and identical(@walls, old @walls)
@@ -44,6 +58,7 @@ pub type Game {
 
 pub fn Game.new(house: House) -> Game {
   claim result.house == house and result.visits.is_empty() and not result.is_handed_in
+  claim not result.is_replay()
 
   // It's set up just as the house's plan says.
   claim identical(result.plan, house.plan()) and identical(result.walls, result.plan.obstacles())
@@ -52,6 +67,14 @@ pub fn Game.new(house: House) -> Game {
   plan = house.plan()
   Game { house, walls: plan.obstacles(), rack: Rack(plan.spots), plan }
 }
+
+pub fn Game.replay(script: Itinerary) -> Game {
+  claim identical(result, Game { ..Game(script.house), script })
+
+  Game { ..Game(script.house), script }
+}
+
+pub fn Game.is_replay(self) -> Bool { @script is not none }
 
 // The game as it stands once each of these launches has been played out.
 pub fn Game.after(house: House, launches: [Launch]) -> Game {
@@ -92,22 +115,43 @@ pub fn Game.itinerary(self) -> Itinerary? {
 // Once she's woken, she stays up until the next launch.
 pub fn Game.is_chinchilla_awake(self) -> Bool { @visits.last()?.woke_chinchilla else false }
 
+pub fn Game.awaits_player(self) -> Bool {
+  claim result == (@phase() == :aiming and @script is none)
+
+  @phase() == :aiming and not @is_replay()
+}
+
 pub fn Game.launch(edit self, launch: Launch) {
-  // Once a top is on its way, the player can only watch.
-  claim if old @phase() != :aiming { identical(self, old self) }
-  claim if old @phase() == :aiming {
+  // Once a top is on its way, and all through a replay, the player can only watch.
+  claim if not old @awaits_player() { identical(self, old self) }
+  claim if old @awaits_player() {
     @phase() == :spinning and @visits.size == old @visits.size + 1
   }
 
   // The new top is the one that the launch gives, so it has the chosen tip and spin.
-  claim if old @phase() == :aiming {
+  claim if old @awaits_player() {
     visit = @visits[@visits.size - 1]
     visit.launch == launch and identical(visit.top, launch.top())
   }
 
   claim identical(@rack, old @rack)
 
-  if @phase() == :aiming { @visits.push(Visit(launch)) }
+  if @awaits_player() { @visits.push(Visit(launch)) }
+}
+
+// In a replay, the launch that's coming, or that of the top that's out.
+pub fn Game.scripted_launch(self) -> Launch? {
+  script = try @script
+  script.launches[if @phase() == :aiming { @visits.size } else { @visits.size - 1 }]
+}
+
+// Makes a replay's next launch, if it has paused for long enough.
+pub fn Game.follow_script(edit self) {
+  claim if not @is_replay() { identical(self, old self) }
+  claim identical(@rack, old @rack)
+
+  if @phase() != :aiming or @clock - (@visits.last()?.last_tick else 0) < pause_ticks { return }
+  if @scripted_launch() is some(launch) { @visits.push(Visit(launch)) }
 }
 
 pub fn Game.step(edit self) -> List<Event> {
@@ -144,12 +188,14 @@ pub unique type FinalScore {
 } must finish
 
 // Gives up the final score, the first time that it's asked for once the game has finished.
+// A replay has none to give.
 pub fn Game.hand_in(edit self) -> FinalScore? {
-  claim (result is not none) == (old @phase() == :finished and not old @is_handed_in)
+  spec counts = old @phase() == :finished and old @script is none
+  claim (result is not none) == (counts and not old @is_handed_in)
   claim if result is some(final) { final.itinerary == @itinerary() and final.score == @score() }
-  claim identical(self, Game { ..old self, is_handed_in: old @phase() == :finished })
+  claim identical(self, Game { ..old self, is_handed_in: counts })
 
-  if @phase() != :finished or @is_handed_in { return none }
+  if @phase() != :finished or @is_replay() or @is_handed_in { return none }
   @is_handed_in = true
   FinalScore { itinerary: try @itinerary(), score: @score() }
 }

@@ -1,5 +1,4 @@
 import ./house { basket_radius, find_contact }
-import ./motion { ticks_per_second }
 import ./pins { lying_radius }
 import ./top { rim_radius }
 
@@ -205,4 +204,22 @@ test "a game that's played at once goes as it does by hand, however long the pla
   for i, visit in at_once.visits {
     expect visit.points() == by_hand.visits[i].points() and visit.trail == by_hand.visits[i].trail
   }
+}
+
+test "a replay plays its script by itself, takes no other launch, and hands in nothing" (
+  script: Itinerary,
+  meddling: Launch,
+) {
+  var replay = Game.replay(script)
+  while replay.phase() != :finished {
+    replay.launch(meddling)
+    _ = replay.step()
+    replay.follow_script()
+  }
+
+  var by_hand = Game(script.house)
+  for launch in script.launches { _ = by_hand.play_out(launch) }
+  expect replay.itinerary() == script and replay.score() == by_hand.score()
+  expect replay.visits.map(visit => visit.trail) == by_hand.visits.map(visit => visit.trail)
+  if replay.hand_in() is some(final) { panic("it handed in {final.open().1}") }
 }

@@ -45,7 +45,7 @@ pub view Board() {
   <canvas
     role="img"
     aria-label={words.picture_summary(play.game)}
-    class.aiming={play.phase == :aiming}
+    class.aiming={play.can_aim}
     on.mount={await animate(element)}
     on.pointerdown={
       if event.button == 0 and @pointer is none { @pointer = event.id }

@@ -12,14 +12,20 @@ pub view Ending() {
   <section class="ending">
     <div class="rating"><Stars count={stars_for(play.game.house, @score)}/></div>
     <h2>
-      if play.is_new_best { "Your best game yet!" } else { "The visiting is over" }
+      if play.game.is_replay() {
+        "The replay is over"
+      } else if play.is_new_best {
+        "Your best game yet!"
+      } else {
+        "The visiting is over"
+      }
     </h2>
     <p>
       "You scored {words.number(@score)}, and toppled "
       "{@prizes.count(pin => pin.is_down())} of the {@prizes.size} pins worth having. "
       {words.chinchilla_report(play.game.visits.count(visit => visit.woke_chinchilla))}
     </p>
-    <p class="placing">{words.placing(play.placing)}</p>
+    if not play.game.is_replay() { <p class="placing">{words.placing(play.placing)}</p> }
     if @next_star is some(needed) { <p class="muted">"The next star is at {needed}."</p> }
     <button class="primary" on.click={play.start_game(play.game.house)}>"Play again"</button>
     if play.game.itinerary() is some(itinerary) { <Offers itinerary={itinerary}/> }

@@ -7,7 +7,7 @@ import ../words
 
 pub view Launcher() {
   <section class="launcher" aria-label="The next launch">
-    <fieldset disabled={play.phase != :aiming}>
+    <fieldset disabled={not play.can_aim}>
       <TipChoice/>
       <SpinChoice/>
       <Sliders/>
@@ -17,7 +17,7 @@ pub view Launcher() {
         class="primary"
         data-tip="Let the top go"
         data-tip-keys="L"
-        disabled={play.phase != :aiming}
+        disabled={not play.can_aim}
         on.click={play.let_go()}
       >
         "Launch"
@@ -30,6 +30,16 @@ pub view Launcher() {
       >
         <Icon name={icons.fast_forward}/>"Hurry"
       </button>
+      if play.can_stop {
+        <button
+          autofocus
+          data-tip="Leave the replay"
+          data-tip-keys="Esc"
+          on.click={play.stop_replay()}
+        >
+          <Icon name={icons.square}/>"Stop"
+        </button>
+      }
     </div>
   </section>
 }

@@ -17,3 +17,13 @@ dd { margin: 0; font: 700 1.45rem/1.15 var(--font-heading); font-variant-numeric
 
 /* Room for two lines keeps the controls below from jumping. */
 p { min-height: 2.6em; margin: 0; line-height: 1.3 }
+
+.banner {
+  margin: -0.6rem -0.85rem 0;
+  padding: 0.15rem 0.85rem;
+  border-radius: var(--radius) var(--radius) 0 0;
+  background: #8c2f28;
+  color: #fff3d6;
+  font: 700 1.05rem var(--font-heading);
+  font-variant-numeric: lining-nums;
+}

@@ -57,7 +57,7 @@ dialog:has(.help, .album) { width: min(38rem, 100vw - 2rem) }
 /* On a narrow screen or a low one, Launch and the score come first, to be in view with the house. */
 @media (max-width: 700px), (orientation: portrait), (max-height: 600px) {
   .panel .launcher { display: contents }
-  .panel :is(.go, .ending) { order: -3 }
+  .panel :is(.go, .ending, .invitation) { order: -3 }
   .panel .scoreboard { order: -2 }
   .panel fieldset { order: -1 }
 }

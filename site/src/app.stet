@@ -1,8 +1,10 @@
 import icons { Icon }
+import site
 import widgets/dialog
 import widgets/tooltips
 import ./albums
 import ./keys
+import ./links { BrowserCopier, Copier }
 import ./play
 import ./rules/game { FinalScore }
 import ./rules/records { Records }
@@ -12,9 +14,15 @@ import ./views/board { Board }
 import ./views/ending { Ending }
 import ./views/guest_book { GuestBook }
 import ./views/help { Help }
+import ./views/invitation { Invitation }
 import ./views/launcher { Launcher }
 import ./views/scoreboard { Scoreboard }
 import ./views/street { Street }
+
+with Copier = BrowserCopier {}
+
+// The page, and so a link to it, works in any folder of a site.
+const config = site.Config { base: "./" }
 
 // All that's ever entered in the records or an album is what a finished game has handed in.
 claim before Records.enter(_, house, score) {
@@ -43,7 +51,13 @@ view Page() {
     <div class="panel">
       <Street/>
       <Scoreboard/>
-      if play.phase == :finished { <Ending/> } else { <Launcher/> }
+      if play.shown_invitation is some(sent) {
+        <Invitation sent={sent}/>
+      } else if play.phase == :finished {
+        <Ending/>
+      } else {
+        <Launcher/>
+      }
       <GuestBook/>
     </div>
     <dialog.ConfirmDialog/>

@@ -8,8 +8,8 @@ import ./rules/vector { Vector, at }
 import ./words
 
 // Few frames make a long visit cheap to test.
-pub fn open_game() -> BrowserTab {
-  tab = open_tab("/")
+pub fn open_game(address: Str = "/", browser: Str = "tab") -> BrowserTab {
+  tab = open_tab(address, browser: browser)
   tab.set_frame_rate(4)
   wait(500ms)
   tab
@@ -114,3 +114,9 @@ pub fn watch_to_the_end(tab: BrowserTab) {
 pub fn saved_texts(tab: BrowserTab) -> List<(Text, Text?)> {
   tab.stored_keys(:local).map(key => (key, tab.stored(:local, key)))
 }
+
+pub fn chosen_house(tab: BrowserTab) -> Text { text_of(tab, ".street [aria-pressed=true] .title") }
+
+// A game in the townhouse, whose visits score 40, 30 and 105.
+pub const friends_code =
+  "townhouse/bead,-75,7,counterclockwise/bead,-83,10,clockwise/bead,-52,5,counterclockwise"

@@ -1,13 +1,11 @@
 import test_tabs { BrowserTab, becomes_true, css, role, wait }
 import ./helpers {
-  choose, color_at, house_button, open_game, pay_visit, played, sample_game, text_of,
+  choose, chosen_house, color_at, house_button, open_game, pay_visit, played, sample_game, text_of,
 }
 import ./rules/houses { House }
 import ./rules/launch { Launch }
 
 with test_tabs
-
-fn chosen_house(tab: BrowserTab) -> Text { text_of(tab, ".street [aria-pressed=true] .title") }
 
 fn save_records(tab: BrowserTab, best: Str) { tab.store(:local, "records", "\{\"best\":{best}}") }
 

@@ -1,9 +1,11 @@
 // The game that's being played, and the launch that the player is getting ready.
+import router
 import storage
 import widgets/dialog
 import ./albums
+import ./links
 import ./paint/effect { Effect }
-import ./rules/album { Placing }
+import ./rules/album { Entry, Placing }
 import ./rules/game { FinalScore, Game }
 import ./rules/houses { House }
 import ./rules/itinerary { Itinerary }
@@ -28,8 +30,27 @@ pub live launch = @game.scripted_launch() else @chosen
 var chosen = Launch { aim: 28 }
 
 pub live phase = @game.phase()
-pub live can_aim = @game.awaits_player()
+pub live can_aim = @game.awaits_player() and @invitation is none
 pub live can_stop = @game.is_replay() and @phase != :finished
+
+// A friend's game, which is on offer in place of a new one until the player leaves its house.
+var invitation: Entry? = none
+
+// It gives way to a replay, and comes back as soon as its own has ended.
+pub live shown_invitation = match @game.script {
+  some(script) if @phase != :finished or @invitation?.itinerary != script => none
+  else => @invitation
+}
+
+// Whether this game stands in for one that a link should have held.
+pub var is_link_broken = false
+
+task open_link {
+  restart on router.fragment()
+
+  code = router.fragment()
+  if not code.is_empty() { start(:link(Itinerary.from_code(code))) }
+}
 
 live records = storage.slot("records", Records {})
 
@@ -118,14 +139,20 @@ fn prepare(next: Launch) {
 }
 
 pub fn let_go() {
+  if not @can_aim { return }
   sound.switch_on()
   @game.launch(@launch)
+  @is_link_broken = false
 }
 
 pub fn toggle_hurry() { @is_hurrying = not @is_hurrying }
 
 // The ways that a game can begin. A retry begins with some of its visits already made.
-pub type Opening = fresh(House) | replay(Itinerary) | retry(itinerary: Itinerary, visits_made: Int)
+pub type Opening =
+  | fresh(House)
+  | replay(Itinerary)
+  | retry(itinerary: Itinerary, visits_made: Int)
+  | link(Itinerary?)
 
 pub fn start_game(house: House) { start(:fresh(house)) }
 
@@ -135,32 +162,45 @@ pub fn stop_replay() {
 
 // Asks first if that would throw away a game that's under way.
 pub action start(opening: Opening) {
-  skip if running
+  restart if running
 
   uncover()
-  if @phase != :finished and not @game.visits.is_empty() and not @game.is_replay() {
-    is_sure = await dialog.confirm(
-      "Give up this game?",
-      detail: "Its score won't be kept.",
-      accept: "Give up",
-      decline: "Keep playing",
-    )
+  is_under_way = @phase != :finished and not @game.visits.is_empty() and not @game.is_replay()
+  if not is_under_way or await is_given_up() { set_up(opening) }
+  if @invitation is none { links.clear_address() }
+}
 
-    if not is_sure { return }
-  }
+fn is_given_up() -> Bool {
+  await dialog.confirm(
+    "Give up this game?",
+    detail: "Its score won't be kept.",
+    accept: "Give up",
+    decline: "Keep playing",
+  )
+}
 
+fn set_up(opening: Opening) {
   match opening {
-    :fresh(house) => @game = Game(house)
+    :fresh(house) => {
+      if house != @game.house { @invitation = none }
+      @game = Game(house)
+    }
     :replay(itinerary) => {
       sound.switch_on()
       @game = Game.replay(itinerary)
     }
     :retry(itinerary, visits_made) => {
+      @invitation = none
       @game = Game.after(itinerary.house, itinerary.launches[..visits_made])
       @chosen = itinerary.launches[visits_made]
     }
+    :link(found) => {
+      @invitation = found.map(itinerary => Entry(itinerary))
+      @game = Game(found?.house else @game.house)
+    }
   }
 
+  @is_link_broken = opening == :link(none)
   @game_number += 1
   @effects = []
 

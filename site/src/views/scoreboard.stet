@@ -19,6 +19,12 @@ pub view Scoreboard() {
       <div><dt>"Spin"</dt><dd class="spin">"{play.spin_percent}%"</dd></div>
     </dl>
     <div class="gauge" aria-hidden="true"><div style.width="{play.spin_percent}%"></div></div>
-    <p role="status">{words.news(play.game)}</p>
+    <p role="status" class.warning={play.is_link_broken}>
+      if play.is_link_broken {
+        "That link doesn't hold a game that can be played, so here's a new one."
+      } else {
+        {words.news(play.game)}
+      }
+    </p>
   </section>
 }

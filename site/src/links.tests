@@ -1,0 +1,98 @@
+import test_tabs { css, role, wait }
+import ./helpers {
+  album_scores, chosen_house, figures, friends_code, house_button, open_game, pay_visit,
+  sample_game, save_games, saved_texts, text_of, watch_to_the_end,
+}
+import ./rules/launch { Launch }
+
+with test_tabs
+
+const broken_link_message = "That link doesn't hold a game that can be played, so here's a new one."
+
+test "a copied link shows its game in another browser, which can watch it and saves nothing" {
+  set_time_limit(120s)
+  tab = open_game(address: "/?from=here")
+  tab.click(house_button("Townhouse"))
+  pay_visit(tab, Launch { tip: :bead, spin: :counterclockwise, aim: -75, throw: 7 })
+  pay_visit(tab, Launch { tip: :bead, spin: :clockwise, aim: -83, throw: 10 })
+  pay_visit(tab, Launch { tip: :bead, spin: :counterclockwise, aim: -52, throw: 5 })
+  tab.click("Copy link")
+  link = tab.copied() else ""
+  expect link.starts_with("http") and link.ends_with("/?from=here#{friends_code}")
+  expect tab.is_visible("The link is copied.")
+  tab.close()
+
+  friend = open_game(address: "/#{link.cut('#').1 else ""}", browser: "friend")
+  expect chosen_house(friend) == "Townhouse" and text_of(friend, ".invitation .total") == "175"
+  friend.click("Watch")
+  expect friend.is_visible("This is a replay") and friend.count(css(".invitation")) == 0
+  watch_to_the_end(friend)
+  expect text_of(friend, ".points") == "+40 | +30 | +105" and text_of(friend, ".score") == "175"
+  expect friend.is_visible("Watch") and not friend.is_visible("Try again from visit 1")
+  expect text_of(friend, ".best") == "–" and album_scores(friend).is_empty()
+  expect saved_texts(friend).is_empty()
+}
+
+test "a sent game takes no launch, returns when its replay is stopped, and stays in its house" {
+  tab = open_game(address: "/#{friends_code}")
+  tab.press("l")
+  expect tab.count(css("li")) == 0
+  tab.click("Watch")
+  wait(2s)
+  tab.click("Stop")
+  expect text_of(tab, ".invitation .total") == "175" and tab.count(css("li")) == 0
+  tab.click(house_button("Manor"))
+  tab.click(house_button("Townhouse"))
+  expect tab.count(css(".invitation")) == 0 and tab.is_enabled("Launch") and tab.address() == "/"
+}
+
+test "a link that holds no game gets a message and a new game, and changes nothing that's saved" {
+  code = each(
+    friends_code.replace("-75", "86"),
+    friends_code.replace(",7,", ",0,"),
+    friends_code.cut_last('/').0[..],
+    friends_code.replace("townhouse", "castle"),
+    "%ff%",
+  )
+
+  other = open_game()
+  save_games(other, [sample_game])
+  other.store(:local, "records", `{"best":{"cottage":110}}`)
+  saved = saved_texts(other)
+  other.close()
+
+  tab = open_game(address: "/#{code}")
+  expect tab.has_text(role(:status), broken_link_message) and figures(tab) == ["0", "1 of 3"]
+  tab.click("Launch")
+  expect tab.count(css("li")) == 1 and not tab.is_visible(broken_link_message)
+  expect saved_texts(tab) == saved
+}
+
+type RefusingCopier {}
+
+RefusingCopier is Copier {
+  fn write(self, _text: Str) -> Copier.write { :refused }
+}
+
+test "a link that the browser won't copy is shown" with Copier = RefusingCopier {} {
+  tab = open_game()
+  save_games(tab, [sample_game])
+  tab.click("Album")
+  tab.click("Copy link")
+  expect tab.value(css(".entry input"))
+    .ends_with("/#cottage/cork,24,5,clockwise/bead,28,5,clockwise/needle,-40,8,counterclockwise")
+}
+
+test "a link that's opened over a game asks first" {
+  tab = open_game()
+  tab.click("Launch")
+  tab.visit("/#{friends_code}")
+  tab.click("Keep playing")
+  expect chosen_house(tab) == "Cottage" and tab.count(css("li")) == 1 and tab.address() == "/"
+
+  // It takes the place of any other question.
+  tab.click(house_button("Manor"))
+  tab.visit("/#{friends_code}")
+  tab.click("Give up")
+  expect chosen_house(tab) == "Townhouse" and text_of(tab, ".invitation .total") == "175"
+}

@@ -1,0 +1,24 @@
+// A game that a friend has sent.
+import icons { Icon }
+import ../play
+import ../rules/album { Entry }
+import ../rules/records { stars_for }
+import ../words
+import ./stars { Stars }
+
+pub view Invitation(sent: Entry) {
+  live house = sent.itinerary.house
+
+  <section class="invitation">
+    <h2>"A friend's game in the {@house.title.lower_ascii()}"</h2>
+    <p>
+      "It scored "<strong class="total">{words.number(sent.score)}</strong>" "
+      <Stars count={stars_for(@house, sent.score)}/>
+    </p>
+    <div class="answers">
+      <button on.click={play.start(:replay(sent.itinerary))}>
+        <Icon name={icons.play}/>"Watch"
+      </button>
+    </div>
+  </section>
+}

@@ -28,7 +28,8 @@ test "a copied link shows its game in another browser, which can watch it and sa
   expect friend.is_visible("This is a replay") and friend.count(css(".invitation")) == 0
   watch_to_the_end(friend)
   expect text_of(friend, ".points") == "+40 | +30 | +105" and text_of(friend, ".score") == "175"
-  expect friend.is_visible("Watch") and not friend.is_visible("Try again from visit 1")
+  expect friend.is_visible("Watch") and friend.is_visible("Beat it")
+  expect not friend.is_visible("Try again from visit 1")
   expect text_of(friend, ".best") == "–" and album_scores(friend).is_empty()
   expect saved_texts(friend).is_empty()
 }
@@ -41,6 +42,7 @@ test "a sent game takes no launch, returns when its replay is stopped, and stays
   wait(2s)
   tab.click("Stop")
   expect text_of(tab, ".invitation .total") == "175" and tab.count(css("li")) == 0
+  expect tab.is_visible("Watch") and tab.is_visible("Beat it")
   tab.click(house_button("Manor"))
   tab.click(house_button("Townhouse"))
   expect tab.count(css(".invitation")) == 0 and tab.is_enabled("Launch") and tab.address() == "/"
@@ -95,4 +97,38 @@ test "a link that's opened over a game asks first" {
   tab.visit("/#{friends_code}")
   tab.click("Give up")
   expect chosen_house(tab) == "Townhouse" and text_of(tab, ".invitation .total") == "175"
+}
+
+test "a challenge is won or lost game by game, and only the player's own games are kept" {
+  set_time_limit(120s)
+  tab = open_game(address: "/#{friends_code}")
+  tab.click("Watch")
+  watch_to_the_end(tab)
+  tab.click("Beat it")
+  expect figures(tab) == ["0", "1 of 3"] and text_of(tab, ".banner") == "Score to beat: 175"
+  for _ in 0..3 { pay_visit(tab, Launch { tip: :cork, aim: 60, throw: 10 }) }
+  expect text_of(tab, ".verdict") == "You won by 15, against your friend's 175."
+  expect text_of(tab, ".best") == "190" and album_scores(tab) == ["190"]
+
+  // A replay of the player's own game has no verdict, and leaves the challenge standing.
+  tab.click("Watch")
+  watch_to_the_end(tab)
+  expect text_of(tab, ".score") == "190" and tab.count(css(".verdict")) == 0
+
+  tab.click("Play again")
+  for _ in 0..3 { pay_visit(tab, Launch { tip: :cork, aim: 28, throw: 4 }) }
+  expect text_of(tab, ".score") == "70"
+  expect text_of(tab, ".verdict") == "You lost by 105, against your friend's 175."
+  tab.click("Try again from visit 2")
+  expect text_of(tab, ".banner") == "Score to beat: 175"
+}
+
+test "a challenge ends when another house is chosen, or the page is reloaded" {
+  tab = open_game(address: "/#{friends_code}")
+  tab.click("Beat it")
+  expect tab.is_visible("Score to beat: 175")
+  if each(true, false) { tab.click(house_button("Manor")) } else { tab.reload() }
+  expect tab.count(css(".banner, .invitation")) == 0
+  tab.click(house_button("Townhouse"))
+  expect tab.count(css(".banner, .invitation")) == 0 and tab.is_enabled("Launch")
 }

@@ -33,7 +33,7 @@ pub live phase = @game.phase()
 pub live can_aim = @game.awaits_player() and @invitation is none
 pub live can_stop = @game.is_replay() and @phase != :finished
 
-// A friend's game, which is on offer in place of a new one until the player leaves its house.
+// A friend's game, which is on offer in place of a new one until it's taken up or left.
 var invitation: Entry? = none
 
 // It gives way to a replay, and comes back as soon as its own has ended.
@@ -41,6 +41,9 @@ pub live shown_invitation = match @game.script {
   some(script) if @phase != :finished or @invitation?.itinerary != script => none
   else => @invitation
 }
+
+// The score of a friend's game that the player has taken up. It lasts from one game to the next.
+pub var score_to_beat: Int? = none
 
 // Whether this game stands in for one that a link should have held.
 pub var is_link_broken = false
@@ -153,6 +156,7 @@ pub type Opening =
   | replay(Itinerary)
   | retry(itinerary: Itinerary, visits_made: Int)
   | link(Itinerary?)
+  | challenge(Entry)
 
 pub fn start_game(house: House) { start(:fresh(house)) }
 
@@ -182,7 +186,7 @@ fn is_given_up() -> Bool {
 fn set_up(opening: Opening) {
   match opening {
     :fresh(house) => {
-      if house != @game.house { @invitation = none }
+      if house != @game.house { (@invitation, @score_to_beat) = (none, none) }
       @game = Game(house)
     }
     :replay(itinerary) => {
@@ -196,7 +200,12 @@ fn set_up(opening: Opening) {
     }
     :link(found) => {
       @invitation = found.map(itinerary => Entry(itinerary))
+      @score_to_beat = none
       @game = Game(found?.house else @game.house)
+    }
+    :challenge(sent) => {
+      (@invitation, @score_to_beat) = (none, sent.score)
+      @game = Game(sent.itinerary.house)
     }
   }
 

@@ -90,6 +90,12 @@ pub fn placing(result: Placing?) -> Text {
   }
 }
 
+pub fn verdict(score: Int, to_beat: Int) -> Text {
+  friend = "your friend's {number(to_beat)}"
+  if score == to_beat { return "You tied with {friend}." }
+  "You {if score > to_beat { "won" } else { "lost" }} by {(score - to_beat).abs()}, against {friend}."
+}
+
 // What the picture shows, for someone who can't see it.
 pub fn picture_summary(game: Game) -> Text {
   standing = game.rack.pins.count(pin => not pin.is_down()).with_noun("pin", "pins")

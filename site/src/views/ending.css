@@ -2,3 +2,4 @@
 h2 { margin: 0; font: 700 1.4rem var(--font-heading) }
 p { margin: 0 }
 .rating { font-size: 2.4rem; line-height: 1 }
+.verdict { color: var(--brass); font-weight: 700 }

@@ -20,6 +20,9 @@ pub view Ending() {
         "The visiting is over"
       }
     </h2>
+    if not play.game.is_replay() and play.score_to_beat is some(target) {
+      <p class="verdict">{words.verdict(@score, target)}</p>
+    }
     <p>
       "You scored {words.number(@score)}, and toppled "
       "{@prizes.count(pin => pin.is_down())} of the {@prizes.size} pins worth having. "

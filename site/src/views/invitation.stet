@@ -19,6 +19,7 @@ pub view Invitation(sent: Entry) {
       <button on.click={play.start(:replay(sent.itinerary))}>
         <Icon name={icons.play}/>"Watch"
       </button>
+      <button class="primary" on.click={play.start(:challenge(sent))}>"Beat it"</button>
     </div>
   </section>
 }

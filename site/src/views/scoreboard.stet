@@ -6,7 +6,11 @@ pub view Scoreboard() {
   live visit_number = play.game.visits.size + (if play.phase == :aiming { 1 } else { 0 })
 
   <section class="scoreboard" aria-label="The score">
-    if play.game.is_replay() { <strong class="banner">"This is a replay"</strong> }
+    if play.game.is_replay() {
+      <strong class="banner">"This is a replay"</strong>
+    } else if play.score_to_beat is some(target) {
+      <strong class="banner">"Score to beat: {words.number(target)}"</strong>
+    }
     <dl>
       <div><dt>"Score"</dt><dd class="score">{words.number(play.game.score())}</dd></div>
       <div>

@@ -1,5 +1,5 @@
-import test_tabs { role, wait }
-import ./helpers { open_game, text_of }
+import test_tabs { css, role, wait }
+import ./helpers { open_game, sample_game, save_games, text_of }
 
 with test_tabs
 
@@ -58,4 +58,22 @@ test "the help gives the rules and the keys, which do nothing until it's closed"
   tab.press("l")
   tab.click("Back to the house")
   expect tab.is_enabled("Launch") and not tab.is_visible(role(:dialog))
+}
+
+test "the help explains the album" {
+  tab = open_game()
+  tab.click("How to play")
+  expect tab.texts(css(".help strong")) == ["Watch", "Try again from", "Copy link", "Beat it"]
+  expect tab.has_text(role(:dialog), "Open the album")
+}
+
+test "a kept game can be watched, tried again and sent from the keyboard" {
+  tab = open_game()
+  save_games(tab, [sample_game])
+  for key in ["a", "tab", "enter"] { tab.press(key) }
+  expect tab.is_visible("This is a replay") and tab.is_focused("Stop")
+  for key in ["enter", "a", "tab", "tab", "enter"] { tab.press(key) }
+  expect tab.is_visible("The link is copied.")
+  for key in ["tab", "tab", "enter", "l"] { tab.press(key) }
+  expect text_of(tab, ".visit") == "2 of 3" and tab.count(css("li")) == 2
 }

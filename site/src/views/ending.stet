@@ -28,7 +28,12 @@ pub view Ending() {
       "{@prizes.count(pin => pin.is_down())} of the {@prizes.size} pins worth having. "
       {words.chinchilla_report(play.game.visits.count(visit => visit.woke_chinchilla))}
     </p>
-    if not play.game.is_replay() { <p class="placing">{words.placing(play.placing)}</p> }
+    if not play.game.is_replay() {
+      <p>
+        <span class="placing">{words.placing(play.placing)}</span>" "
+        <button class="link" on.click={play.open(:album)}>"Open the album"</button>
+      </p>
+    }
     if @next_star is some(needed) { <p class="muted">"The next star is at {needed}."</p> }
     <button class="primary" on.click={play.start_game(play.game.house)}>"Play again"</button>
     if play.game.itinerary() is some(itinerary) { <Offers itinerary={itinerary}/> }

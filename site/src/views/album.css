@@ -22,3 +22,7 @@ dl { display: grid; grid-template-columns: 1fr auto; gap: 0.1rem 0.6rem; margin:
 dt, dd { margin: 0 }
 dt { color: var(--muted-foreground); font-weight: normal }
 dd { text-align: right }
+
+/* A full album is longer than a phone's screen, so the way out stays in view. */
+.primary { position: sticky; bottom: 0; box-shadow: 0 0 0.6rem 0.3rem rgb(0 0 0 / 0.5) }
+.entry :global(:is(button, input)) { scroll-margin-bottom: 5rem }

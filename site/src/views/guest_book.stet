@@ -7,7 +7,12 @@ pub view GuestBook() {
   <section class="guest-book">
     <h2>"Guest book"</h2>
     if play.game.visits.is_empty() {
-      <p>"Nobody has called yet. Drag on the floor to aim your first top, and then launch it."</p>
+      <p>
+        "Nobody has called yet."
+        if play.can_aim {
+          " Drag on the floor to aim your first top, and then launch it."
+        }
+      </p>
     }
     <ol>
       for i, visit in play.game.visits key i { <Entry visit={visit}/> }

@@ -39,19 +39,23 @@ pub view Help() {
         </ul>
         <h3>"The album"</h3>
         <p>
-          "Each house keeps your five best games. The "<Icon name={icons.book_heart}/>" button opens "
+          "Each house keeps your five best games. The "
+          <Icon name={icons.book_heart}/>
+          " button opens "
           "its album. Each game there, and the one that you've just finished, offers three things."
         </p>
         <ul>
           <li>
-            <strong>"Watch"</strong>" replays it, and changes no score. You can hurry it, or stop it."
+            <strong>"Watch"</strong>
+            " replays it, and changes no score. You can hurry it, or stop it."
           </li>
           <li>
             <strong>"Try again from"</strong>" a visit starts a new game with the earlier visits "
             "already made, so you can keep the good ones and better the rest."
           </li>
           <li>
-            <strong>"Copy link"</strong>" gives an address to send to a friend. They can watch your "
+            <strong>"Copy link"</strong>
+            " gives an address to send to a friend. They can watch your "
             "game, or choose "<strong>"Beat it"</strong>" to play against its score, until they "
             "choose another house or reload."
           </li>

@@ -60,9 +60,13 @@ pub view Help() {
             "choose another house or reload."
           </li>
         </ul>
-        <div class="keys"><shortcuts.Sheet commands={keys.commands}/></div>
+        <KeySheet/>
         <button class="primary" on.click={play.uncover()}>"Back to the house"</button>
       </div>
     </dialog.Dialog>
   }
+}
+
+view KeySheet() {
+  <div class="keys"><shortcuts.Sheet commands={keys.commands}/></div>
 }

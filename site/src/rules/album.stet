@@ -13,6 +13,8 @@ pub type Entry {
   pub readonly score: Int,
 }
   claim @score == Game.after(@itinerary.house, @itinerary.launches).score()
+  claim @points
+    == Game.after(@itinerary.house, @itinerary.launches).visits.map(visit => visit.points())
 
 pub fn Entry.new(itinerary: Itinerary) -> Entry {
   claim result.itinerary == itinerary
@@ -76,11 +78,26 @@ pub data SavedGame { code: Text, number: Int }
 
 // Two tabs can each save a game at once, so there may be more than five.
 pub fn Album.new(house: House, saved: [SavedGame]) -> Album {
+  claim result.entries.all(entry => entry.itinerary.house == house)
+  claim every game in saved { result.does_justice_to(game, house) }
+
   var album = Album {}
-  for game in saved.sorted_by(game => game.number) {
+  in_order = saved.sorted_by(game => game.number)
+  for done, game in in_order {
+    invariant album.entries.all(entry => entry.itinerary.house == house)
+    invariant every i in 0..done { album.does_justice_to(in_order[i], house) }
+
     itinerary = Itinerary.from_code(game.code) else continue
     if itinerary.house == house { _ = album.enter(Entry(itinerary)) }
   }
 
   album
+}
+
+// A game of this house that can be read is in the album, unless five others scored as much.
+spec fn Album.does_justice_to(self, game: SavedGame, house: House) -> Bool {
+  itinerary = Itinerary.from_code(game.code) else return true
+  itinerary.house != house
+    or @entries.any(entry => entry.itinerary == itinerary)
+    or (@entries.size == 5 and @entries[4].score >= Game.after(house, itinerary.launches).score())
 }

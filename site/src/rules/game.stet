@@ -78,10 +78,25 @@ pub fn Game.is_replay(self) -> Bool { @script is not none }
 
 // The game as it stands once each of these launches has been played out.
 pub fn Game.after(house: House, launches: [Launch]) -> Game {
+  require launches.size <= visits_in_a_game
+  claim result.house == house and not result.is_replay() and not result.is_handed_in
+  claim result.visits.size == launches.size and result.visits.all(visit => visit.is_over())
+  claim every i, launch in launches { result.visits[i].launch == launch }
+
   var game = Game(house)
-  for launch in launches {
+  for made, launch in launches {
+    invariant game.house == house and not game.is_replay() and not game.is_handed_in
+    invariant game.visits.size == made and game.phase() != :spinning
+    invariant every i in 0..made { game.visits[i].launch == launches[i] }
+
     game.launch(launch)
-    while game.phase() == :spinning { _ = game.step() }
+    while game.phase() == :spinning {
+      invariant game.house == house and not game.is_replay() and not game.is_handed_in
+      invariant game.visits.size == made + 1
+      invariant every i in 0..=made { game.visits[i].launch == launches[i] }
+
+      _ = game.step()
+    }
   }
 
   game

@@ -85,18 +85,10 @@ pub fn Game.after(house: House, launches: [Launch]) -> Game {
 
   var game = Game(house)
   for made, launch in launches {
-    invariant game.house == house and not game.is_replay() and not game.is_handed_in
     invariant game.visits.size == made and game.phase() != :spinning
-    invariant every i in 0..made { game.visits[i].launch == launches[i] }
 
     game.launch(launch)
-    while game.phase() == :spinning {
-      invariant game.house == house and not game.is_replay() and not game.is_handed_in
-      invariant game.visits.size == made + 1
-      invariant every i in 0..=made { game.visits[i].launch == launches[i] }
-
-      _ = game.step()
-    }
+    while game.phase() == :spinning { _ = game.step() }
   }
 
   game

@@ -2,14 +2,14 @@
 
 A table game in a web page. You send three spinning tops, one after another, into a little house. They crawl along its walls, dart through its doorways and leave trails in the dust. Pins in far rooms are worth the most, black pins cost you, and the chinchilla must be left to sleep.
 
-Choose a house, a tip and a direction of spin. Drag on the floor to aim, or use the sliders, and press **Launch**. After that you can only watch, or **Hurry** to watch faster. The **?** button has the rules and the keys. Nothing is random, so a good launch can be repeated and improved on.
+Choose a house, a tip and a direction of spin. Drag on the floor to aim, or use the sliders, and press **Launch**. After that you can only watch, or **Hurry** to watch faster. The **?** button has the rules and the keys. Nothing is random, so a good launch can be repeated and improved on. The **Album** button has each house's five best games, to watch, build on or send to a friend.
 
 It's written in Stet, whose pages are experimental. It has only been tried in Chromium.
 
     stet run --watch    # serves it at http://127.0.0.1:8080, and needs Node 22.15 or later
     stet prove          # proves the claims
     stet test           # runs the tests, some of them in Chromium
-    stet release        # writes the site to site/dist
+    stet release        # writes the site to site/dist, which works in any folder
 
 ## The album
 
@@ -27,6 +27,14 @@ Each house keeps its five best finished games, highest first, and the earlier fi
 
 Any of these asks first if it would end a game that's under way. The top waits behind anything that covers the house.
 
+The ticket left these open:
+
+- A game that's tried again from visit 2 or 3 is under way at once, so leaving it asks first. A replay is never under way.
+- A friend's game stands in place of the launch controls until the player chooses **Beat it**, another house or **Try again from**. Until then it stays in the address, so a reload shows it again. Opening another link ends a challenge.
+- Anything after a `#` in the page's address is taken to be a link, as in `#cottage/cork,24,5,clockwise/bead,28,5,clockwise/needle,-40,8,counterclockwise`. A launch is its tip, aim, throw and spin, and an aim to the left is negative.
+- No score is saved in an album or sent in a link. The launches are played again to find it, which takes under a fifth of a second on a desktop for the longest full album. A later change to the physics or a house would therefore change those scores.
+- If the browser won't save a game, the ending says so, and the album stays as it was.
+
 ## The rules, and how they're checked
 
 The top's speed and energy are whole numbers, so the proofs about them are exact. All the proofs cover calls that return, and it isn't proved that no call panics. The game moves in ticks, 120 to a second, and things touch only if they overlap in one. A skidding pin is given half a millimeter more.
@@ -41,12 +49,15 @@ The top's speed and energy are whole numbers, so the proofs about them are exact
 | The top wobbles more widely as it tires | Every tick takes some spin, and leaves the top leaning no less | That its path and its trail swing ever wider, which is measured on a floor with no walls |
 | The turn ends when the rim touches the floor | A visit is over just when the top leans far enough for that, which is within a minute of the game's time. With less spin it never leans less. After that, nothing changes place or scores until the next launch | That the top is drawn at that angle. It's then drawn rolling to rest on the spot |
 | A visit wins or loses points only for what its own top set going | Every pin is still between visits, and at each launch. A still pin crashes into nothing, and a tick that finds a pin still leaves it in the same place | That, over a whole visit, a lying pin stays still until the top touches it, and that each fall and each waking traces back to that top |
-| The player can only watch | A launch changes nothing while a top is spinning, or after the third. Otherwise it sends a top with the chosen tip and spin. A visit that has ended never changes | That the top sets off with the chosen aim and throw, that the controls are locked, and that hurrying and the frame rate don't change the result |
-| A finished game's score is entered once, and an unfinished game's never | A game hands in its house and score just once, and only after its third rim is down. Only the function that takes that score, and the sound's switch, can save through Stet's storage slots. Entering a score never lowers a house's best, or changes another house's | That the page asks for the score as soon as the game ends, saves it once, and changes the records in no other way as it does so. That two tabs keep each other's scores |
+| The player can only watch | A launch changes nothing while a top is spinning, after the third, or in a replay. Otherwise it sends a top with the chosen tip and spin. A visit that has ended never changes | That the top sets off with the chosen aim and throw, that the controls are locked, and that hurrying and the frame rate don't change the result |
+| A finished game's score is entered once, and an unfinished game's never | The player's own game hands in its house, launches and score just once, and only after its third rim is down. Only the function that takes that score, and the sound's switch, can save through Stet's storage. Entering a score never lowers a house's best, or changes another house's | That the page asks for the score as soon as the game ends, saves it once, and changes the records in no other way as it does so. That two tabs keep each other's scores |
+| A kept or sent game's score is what its launches score | An entry's points and score are those of a new game in its house, in which just its launches were played out, in order, by the same rules as any game | That the time taken to aim changes nothing, so that this is also the score by hand. That a link or a saved game reads back as the same launches, and that the page shows the entry's figures |
+| Watching, or opening a link, changes no album or best | A replay makes only its own game's launches, and is never handed in. A game is entered in an album or the bests only once it has been handed in | That **Watch** starts a replay, and that a link starts only an unplayed game |
+| An album loses no game, except its fifth to a better one | An album has at most five games, highest first, with none twice. A game goes after those that scored as much, and is refused just when it's already there or doesn't beat the fifth. Entering one displaces at most the fifth, and only for a higher score. A saved game is erased only once it has been displaced and a new one has been saved. Of the saved games that can be read, a house's album leaves one out only if it has five that scored as much | That ties keep their order through a reload, that each game is saved and erased under its own key, and that two tabs keep each other's games |
 
 The proof about the page rests on Stet's experimental model of one.
 
-All the rest is only tested: that nothing gets through a wall, that the dots match the path, that further rooms have better pins, that three stars can be earned in each house, and what the page shows and saves. The tests play the sounds, but nobody has listened to them.
+All the rest is only tested: that nothing gets through a wall, that the dots match the path, that further rooms have better pins, that three stars can be earned in each house, that **Try again from** and **Beat it** start the right game, that the top waits behind a dialog, and what the page shows and saves. The tests play the sounds, but nobody has listened to them.
 
 ## What the brief left open
 
@@ -58,16 +69,17 @@ All the rest is only tested: that nothing gets through a wall, that the dots mat
 - Furniture and the basket kick like walls. Pins don't kick, and nor does a wall once the rim is down.
 - A top that's already outrunning its rim gets a kick of just 1 mm a second, with no sparks or sound.
 - A harder throw leaves less spin.
+- A rug marks each doorway, and has no effect on a top. The latest trail has pale ridges and arrowheads, and earlier ones are thin and faint.
 - Each house's best score and the choice of sound are kept in the browser. A game that's given up isn't scored, and a reload loses one that's under way.
 
 ## The code
 
 It's all in site/src.
 
-- rules/ is the game, with no vars or views. Start with top.stet, and then visit.stet and game.stet.
+- rules/ is the game, with no vars or views. Start with top.stet, and then visit.stet, game.stet and album.stet.
 - paint/ draws on the canvas, and views/ has the markup.
-- play.stet holds the game in play, and keys.stet, sound.stet and words.stet do what their names say.
+- play.stet holds the game in play, and albums.stet saves the finished ones. links.stet, keys.stet, sound.stet and words.stet do what their names say.
 
 Several tests replay known launches, so a change to the physics or a house will change the figures that they expect.
 
-The page uses Stet's look, icons, dialog, tooltips and shortcuts. It leaves out extra/data_table, since the guest book is a list of at most three entries with nothing to sort, and widgets/tabs, since choosing a house starts a new game, and doesn't just show another panel.
+The page uses Stet's look, icons, dialog, tooltips and shortcuts. It leaves out extra/data_table, since the guest book and the album are short lists in a fixed order, and widgets/tabs, since choosing a house starts a new game, and doesn't just show another panel. It leaves out widgets/toasts, since a message about a link belongs beside its button or its game. The album doesn't use storage.records, which saves from a task of its own, where the page's claims couldn't say what led to a save.

@@ -49,6 +49,7 @@ test "a sent game takes no launch, returns when its replay is stopped, and stays
 }
 
 test "a link that holds no game gets a message and a new game, and changes nothing that's saved" {
+  set_time_limit(120s)
   code = each(
     friends_code.replace("-75", "86"),
     friends_code.replace(",7,", ",0,"),

@@ -2,7 +2,7 @@
 
 A table game in a web page. You send three spinning tops, one after another, into a little house. They crawl along its walls, dart through its doorways and leave trails in the dust. Pins in far rooms are worth the most, black pins cost you, and the chinchilla must be left to sleep.
 
-Choose a house, a tip and a direction of spin. Drag on the floor to aim, or use the sliders, and press **Launch**. After that you can only watch, or **Hurry** to watch faster. The **?** button has the rules and the keys. Nothing is random, so a good launch can be repeated and improved on. The **Album** button has each house's five best games, to watch, build on or send to a friend.
+Choose a house, a tip and a direction of spin. Drag on the floor to aim, or use the sliders, and press **Launch**. After that you can only watch, or **Hurry** to watch faster. Between visits, **Clear away** takes the fallen pins out of the house. The **?** button has the rules and the keys. Nothing is random, so a good launch can be repeated and improved on. The **Album** button has each house's five best games, to watch, build on or send to a friend.
 
 It's written in Stet, whose pages are experimental. It has only been tried in Chromium.
 
@@ -11,19 +11,35 @@ It's written in Stet, whose pages are experimental. It has only been tried in Ch
     stet test           # runs the tests, some of them in Chromium
     stet release        # writes the site to site/dist, which works in any folder
 
+## Clearing away
+
+These must always hold:
+
+- Clearing never changes the score so far, and a cleared pin never again scores, topples a pin or wakes the chinchilla.
+- A game in which nothing is cleared goes just as it did before there was clearing.
+
+**Clear away**, or the C key, takes every lying pin out of the house at once, without asking, and can't be undone. It's locked with the other launch controls, and disabled while no pin is lying. A cleared pin keeps its points and still counts as toppled. Pins that fall later lie there until they're cleared too. In the guest book, a visit that came after a clearing says "floor cleared" after its launch.
+
+A clearing can change what the next launch scores, and the ticket didn't say what that means for the album. So:
+
+- A game's clearings are kept and sent with its launches, and its album entry says "floor cleared" as the guest book does. The same launches with other clearings are another game, even if they score the same.
+- A replay clears the floor where its player did, halfway through the pause before that launch.
+- **Try again from** a visit repeats the clearings that came before the earlier visits. It leaves out one that came just before the chosen visit, since that's the player's choice again, and couldn't be undone.
+- In a link, a launch that came after a clearing begins with `cleared`, as in `cleared,cork,60,8,counterclockwise`. A game with no clearing has the same link and saved form as before. A link that clears a floor with no pin lying on it holds no game that can be played.
+
 ## The album
 
 These must always hold:
 
-- A score shown for a kept or sent game is just what its launches score when played by hand.
+- A score shown for a kept or sent game is just what its launches and clearings score when played by hand.
 - Watching a game, or opening a link, never changes an album or a best.
 - An album never loses a game, except its fifth to a better one.
 
-Each house keeps its five best finished games, highest first, and the earlier first where scores are equal. The same launches in the same order are kept only once. Two tabs keep each other's games. An entry that can't be read is left out, and costs no other entry or best. A best from before the album stays, but has no entry.
+Each house keeps its five best finished games, highest first, and the earlier first where scores are equal. The same launches and clearings in the same order are kept only once. Two tabs keep each other's games. An entry that can't be read is left out, and costs no other entry or best. A best from before the album stays, but has no entry.
 
 - **Watch** replays a game in a clean house, with the launch controls locked. **Stop** leaves for a new game without asking.
 - **Try again from** visit 1, 2 or 3 starts a game with the earlier visits already made. Once finished, it counts like any other.
-- **Copy link** gives an address that holds the house and the three launches, and shows it if the browser won't copy it. Opening it shows that game's score, with **Watch** and **Beat it**. The score to beat lasts until another house is chosen or the page is reloaded. A sent game enters neither album nor bests, and can't be tried again. A link that doesn't hold a house and exactly three allowed launches gets a message and an ordinary new game.
+- **Copy link** gives an address that holds the house, the three launches and any clearings, and shows it if the browser won't copy it. Opening it shows that game's score, with **Watch** and **Beat it**. The score to beat lasts until another house is chosen or the page is reloaded. A sent game enters neither album nor bests, and can't be tried again. A link that doesn't hold a house and exactly three allowed launches gets a message and an ordinary new game.
 
 Any of these asks first if it would end a game that's under way. The top waits behind anything that covers the house.
 
@@ -61,9 +77,9 @@ All the rest is only tested: that nothing gets through a wall, that the dots mat
 
 ## What the brief left open
 
-- A game is three visits, and fallen pins stay down.
+- A game is three visits, and fallen pins stay down, even if they're cleared away.
 - A skidding pin can knock down another, which counts as usual. It has to be going faster than 45 mm a second, for that or to wake the chinchilla. A slower one only drifts. A pin does no harm to something that it's moving away from, even if it was lying against it.
-- When the rim touches the floor, each fallen pin stops just where it is, however fast it was going. It stays there until a later top touches it and sweeps it aside. That's worth no points in itself, but any pin that it then topples counts for the later visit, and so does waking the chinchilla.
+- When the rim touches the floor, each fallen pin stops just where it is, however fast it was going. It stays there until it's cleared away, or a later top touches it and sweeps it aside. That's worth no points in itself, but any pin that it then topples counts for the later visit, and so does waking the chinchilla.
 - The chinchilla wakes if the top or a skidding pin bumps her basket. That costs 50, at most once in a visit. It doesn't end the turn, since only the rim does that, and she's asleep again at the next launch.
 - A brush lasts for as long as the rim stays against some wall. So in a corner, the second wall adds no kick if the first has already turned the top away from it.
 - Furniture and the basket kick like walls. Pins don't kick, and nor does a wall once the rim is down.

@@ -1,6 +1,6 @@
 import ./house { basket_radius, find_contact }
 import ./pins { lying_radius }
-import ./top { rim_radius }
+import ./top { Spin, Tip, rim_radius }
 
 fn Game.play_out(edit self, launch: Launch) -> List<Event> {
   var events = List<Event>()
@@ -222,4 +222,36 @@ test "a replay plays its script by itself, takes no other launch, and hands in n
   expect replay.itinerary() == script and replay.score() == by_hand.score()
   expect replay.visits.map(visit => visit.trail) == by_hand.visits.map(visit => visit.trail)
   if replay.hand_in() is some(final) { panic("it handed in {final.open().1}") }
+}
+
+// A spread of games in one house, with every tip, spin and throw.
+fn assorted_games(house: House, count: Int) -> List<Game> {
+  List.filled_by(count, number => {
+    var game = Game(house)
+    for n in 3 * number..3 * number + 3 {
+      (tip, spin) = (Tip.all[(n + number) % 3], Spin.all[n / 5 % 2])
+      _ = game.play_out(Launch { tip, spin, aim: n * 47 % 171 - 85, throw: n * 7 % 10 + 1 })
+    }
+
+    game
+  })
+}
+
+// A sum of where each trail ends and each pin is, in thousandths of a millimeter.
+fn Game.fingerprint(self) -> Int {
+  places = @visits.map(visit => visit.tip_position()) + @rack.pins.map(pin => pin.position())
+  places.sum(place => (place.x * 1000.0 + place.y * 3000.0).to_int_clamped())
+}
+
+// These figures were taken before pins could be cleared away. Albums and links depend on them.
+test "a game in which nothing is cleared goes just as it always has" {
+  (house, scores, fingerprint) = each(
+    (House.cottage, [200, 195, -10, 35, 30, 110, 75, 185, 150, 55], 299315992),
+    (House.townhouse, [125, 130, 110, 50, 100, 30, 295, 30, 40, 155], 244329386),
+    (House.manor, [135, 115, 50, 270, 75, 180, 220, 65, 150, 45], 308300195),
+  )
+
+  games = assorted_games(house, 10)
+  expect games.map(game => game.score()) == scores
+  expect games.sum(game => game.fingerprint()) == fingerprint
 }

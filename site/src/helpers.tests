@@ -66,6 +66,10 @@ pub const sample_game = [
   Launch { tip: :needle, spin: :counterclockwise, aim: -40, throw: 8 },
 ]
 
+// After the sample game's first launch, this scores 80, since a lying pin wakes the chinchilla. On a
+// cleared floor it scores 130.
+pub const waking_launch = Launch { tip: :cork, spin: :counterclockwise, aim: 60, throw: 8 }
+
 // The sample game with another last launch.
 pub fn ending_with(last: Launch) -> [Launch; 3] { [sample_game[0], sample_game[1], last] }
 

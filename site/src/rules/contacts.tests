@@ -47,7 +47,7 @@ fn expect_top_heard(plan: Plan, visit: Visit, events: [Event]) {
 
 // Whether a pin's speed will carry it into something round in the next tick, hard enough to matter.
 fn is_about_to_hit(pin: Pin, center: Vector, radius: F64) -> Bool {
-  fall = pin.fall else return false
+  :lying(fall) = pin.state else return false
   fall.velocity.length() > harmful_speed
     and fall.velocity.dot(center - fall.position) > 0.0
     and (fall.position + fall.velocity / 120.0).distance_to(center) < radius + lying_radius
@@ -60,7 +60,7 @@ fn expect_pins_heard(plan: Plan, before: [Pin], visit: Visit) {
 }
 
 fn expect_touched_pins_down(before: [Pin], after: [Pin], visit: Visit) {
-  skidding = before.filter(pin => pin.fall is some(fall) and fall.velocity != Vector {})
+  skidding = before.filter(pin => pin.state is :lying(fall) and fall.velocity != Vector {})
   for pin in after {
     if pin.is_down() { continue }
     place = pin.spot.position

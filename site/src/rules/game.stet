@@ -1,4 +1,5 @@
-// A game is three visits to one house. Pins that fall stay down for the visits that follow.
+// A game is three visits to one house. Pins that fall stay down for the visits that follow, though
+// the player may clear them away.
 import ./house { Plan, Wall }
 import ./houses { House }
 import ./itinerary { Itinerary }
@@ -21,6 +22,9 @@ pub type Game {
   walls: List<Wall>,
   pub readonly rack: Rack,
   pub readonly visits: List<Visit> = [],
+
+  // For each visit, whether the floor was cleared just before it.
+  pub readonly clearings: [Bool; visits_in_a_game] = [false; visits_in_a_game],
   pub readonly clock: Int = 0,
   pub readonly is_handed_in: Bool = false,
 
@@ -32,7 +36,7 @@ pub type Game {
   claim every i in 1..@visits.size { @visits[i - 1].is_over() }
   // Between visits every pin is still, so a top finds nothing on the move when it's launched.
   claim if @visits.all(visit => visit.is_over()) { @rack.pins.all(pin => pin.is_still()) }
-  // The visits' own lists of pins add up to just what's lying on the floor.
+  // The visits' own lists of pins add up to just what has been toppled.
   claim @visits.sum(visit => visit.fallen.sum()) == @rack.points
   // Only a finished game is handed in, and it then stays so.
   claim if @is_handed_in {
@@ -53,6 +57,16 @@ pub type Game {
   claim every method {
     @house == old @house and @visits.size >= old @visits.size and every i, visit in old @visits {
       if visit.is_over() { identical(@visits[i], visit) }
+    }
+  }
+  claim every method {
+    every i in 0..(old @visits.size) { @clearings[i] == (old @clearings)[i] }
+  }
+  // No pin leaves the house unless a clearing is on record, and none comes back.
+  claim if not @clearings.has(true) { not @rack.pins.any(pin => pin.is_cleared()) }
+  claim every method {
+    every i, pin in old @rack.pins {
+      if pin.is_cleared() { @rack.pins[i].is_cleared() }
     }
   }
 
@@ -144,6 +158,34 @@ pub fn Game.launch(edit self, launch: Launch) {
   claim identical(@rack, old @rack)
 
   if @awaits_player() { @visits.push(Visit(launch)) }
+}
+
+pub fn Game.can_clear(self) -> Bool {
+  claim result == (@awaits_player() and @rack.pins.any(pin => pin.state is :lying(_)))
+
+  @awaits_player() and @rack.has_lying_pins()
+}
+
+pub fn Game.clear_away(edit self) {
+  claim if not old @can_clear() { identical(self, old self) }
+  claim if old @can_clear() { @clearings[@visits.size] and not @rack.has_lying_pins() }
+
+  // It's free, and leaves the standing pins, the trails and the chinchilla as they were.
+  claim @score() == old @score()
+  claim identical(self, Game { ..old self, rack: @rack, clearings: @clearings })
+  claim every i, pin in old @rack.pins {
+    if pin.is_down() { @rack.pins[i].is_down() } else { identical(@rack.pins[i], pin) }
+  }
+
+  if @awaits_player() { @clear_floor() }
+}
+
+fn Game.clear_floor(edit self) {
+  require @phase() == :aiming
+
+  if not @rack.has_lying_pins() { return }
+  @rack.clear_away()
+  @clearings[@visits.size] = true
 }
 
 // In a replay, the launch that's coming, or that of the top that's out.

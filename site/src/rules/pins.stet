@@ -16,18 +16,25 @@ const harmless_speed = 45.0
 // A pin that has been knocked down. `heading` is the angle at which it lies.
 pub data Fall { tick: Int, position: Vector, velocity: Vector, heading: F64 }
 
-pub data Pin { spot: Spot, fall: Fall? = none }
+// A pin that has been cleared away is out of the house, and nothing can touch it.
+pub type State = standing | lying(Fall) | cleared
 
-pub fn Pin.is_down(self) -> Bool { @fall is not none }
+pub data Pin { spot: Spot, state: State = :standing }
 
-// It's standing, or lying with no speed left to carry it anywhere.
+// It has been toppled, whether or not it's still on the floor.
+pub fn Pin.is_down(self) -> Bool { @state is not :standing }
+
+pub fn Pin.is_lying(self) -> Bool { @state is :lying(_) }
+pub fn Pin.is_cleared(self) -> Bool { @state is :cleared }
+
+// It isn't lying with any speed left to carry it anywhere.
 pub spec fn Pin.is_still(self) -> Bool {
-  if @fall is some(fall) { fall.velocity == Vector {} } else { true }
+  if @state is :lying(fall) { fall.velocity == Vector {} } else { true }
 }
 
-// It's down, and on its way toward a point.
+// It's lying, and on its way toward a point.
 pub spec fn Pin.is_heading_for(self, point: Vector) -> Bool {
-  @fall is some(fall) and fall.velocity.dot(point - fall.position) > 0.0
+  @state is :lying(fall) and fall.velocity.dot(point - fall.position) > 0.0
 }
 
 pub type Rack { pub readonly pins: List<Pin>, pub readonly points: Int }
@@ -42,15 +49,18 @@ pub fn Rack.new(spots: [Spot]) -> Rack {
   Rack { pins: spots.map(spot => Pin { spot }), points: 0 }
 }
 
-// No pin has stood up again or changed its value, so none can count a second time.
+// No pin has stood up again or changed its value, so none can count a second time. None has
+// left the house, or come back to it.
 pub spec fn Rack.follows(self, earlier: Rack) -> Bool {
   @pins.size == earlier.pins.size and every i in 0..@pins.size {
     @pins[i].spot.value == earlier.pins[i].spot.value
       and (@pins[i].is_down() or not earlier.pins[i].is_down())
+      and @pins[i].is_cleared() == earlier.pins[i].is_cleared()
   }
 }
 
-// Sends a pin skidding. Returns true if it was standing, and so has only now counted.
+// Sends a pin skidding, unless it has been cleared away. Returns true if it was standing, and so
+// has only now counted.
 pub fn Rack.knock(edit self, index: Int, velocity: Vector, tick: Int) -> Bool {
   require 0 <= index < @pins.size
   claim result == not (old @pins)[index].is_down() and @pins[index].is_down()
@@ -58,12 +68,11 @@ pub fn Rack.knock(edit self, index: Int, velocity: Vector, tick: Int) -> Bool {
   claim @follows(old self)
 
   edit pin = @pins[index]
-  if edit pin.fall is some(fall) {
-    fall.velocity = velocity
-    return false
-  }
+  if edit pin.state is :lying(fall) { fall.velocity = velocity }
+  if pin.is_down() { return false }
 
-  pin.fall = Fall { tick, position: pin.spot.position, velocity, heading: velocity.angle() }
+  pin.state =
+    :lying(Fall { tick, position: pin.spot.position, velocity, heading: velocity.angle() })
   @points += pin.spot.value
   true
 }
@@ -80,7 +89,7 @@ pub fn Rack.skid(edit self, walls: [Wall]) {
   }
 
   for edit pin in @pins {
-    if edit pin.fall is some(fall) { fall.skid(walls) }
+    if edit pin.state is :lying(fall) { fall.skid(walls) }
   }
 }
 
@@ -94,7 +103,21 @@ pub fn Rack.halt(edit self) {
   claim every i, pin in old @pins { @pins[i].is_down() == pin.is_down() }
 
   for edit pin in @pins {
-    if edit pin.fall is some(fall) { fall.velocity = Vector {} }
+    if edit pin.state is :lying(fall) { fall.velocity = Vector {} }
+  }
+}
+
+pub fn Rack.has_lying_pins(self) -> Bool { @pins.any(pin => pin.is_lying()) }
+
+// Takes every lying pin out of the house, and leaves the rest alone.
+pub fn Rack.clear_away(edit self) {
+  claim @points == old @points and @pins.size == old @pins.size
+  claim every i, pin in old @pins {
+    identical(@pins[i], if pin.state is :lying(_) { Pin { ..pin, state: :cleared } } else { pin })
+  }
+
+  for edit pin in @pins {
+    if pin.is_lying() { pin.state = :cleared }
   }
 }
 
@@ -123,7 +146,10 @@ fn Fall.skid(edit self, walls: [Wall]) {
   }
 }
 
-pub fn Pin.position(self) -> Vector { @fall?.position else @spot.position }
+// All that's left of a cleared pin is its spot.
+pub fn Pin.position(self) -> Vector {
+  if @state is :lying(fall) { fall.position } else { @spot.position }
+}
 
 pub fn Pin.radius(self) -> F64 {
   if @is_down() { lying_radius } else { standing_radius }
@@ -132,14 +158,14 @@ pub fn Pin.radius(self) -> F64 {
 // Whether the next tick will carry this pin into something round, fast enough to matter. It has to
 // be asked beforehand, since a bounce or the top may change the pin's course within that tick.
 pub fn Pin.is_about_to_crash_into(self, center: Vector, radius: F64) -> Bool {
-  claim if @is_still() { not result }
+  claim if @is_still() or @is_cleared() { not result }
   claim result
     == (@is_heading_for(center)
-      and @fall is some(fall)
+      and @state is :lying(fall)
       and fall.slid().velocity.length() > 45.0
       and fall.slid().position.distance_to(center) < radius + 15.0 + 0.5)
 
-  fall = @fall else return false
+  :lying(fall) = @state else return false
   is_approaching = fall.velocity.dot(center - fall.position) > 0.0
   if not is_approaching { return false }
   next = fall.slid()
@@ -156,6 +182,7 @@ pub fn Rack.coming_crash(self, target: Pin) -> Vector? {
   if target.is_down() { return none }
   place = target.spot.position
   culprit = try @pins.first_where(pin => pin.is_about_to_crash_into(place, standing_radius))
-  fall = (try culprit.fall).slid()
-  (place - fall.position).direction() * (fall.velocity.length() * 0.7)
+  :lying(fall) = culprit.state else return none
+  next = fall.slid()
+  (place - next.position).direction() * (next.velocity.length() * 0.7)
 }

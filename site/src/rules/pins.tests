@@ -24,7 +24,7 @@ test "a fallen pin skids to a stop" {
 
   // 210² / (2 × 420) is 52.5 mm.
   expect rack.pins[0].position().distance_to(at(100.0, 152.5)) < 1.5
-  expect rack.pins[0].fall?.velocity.length() == 0.0
+  expect rack.pins[0].state is :lying(fall) and fall.velocity.length() == 0.0
 }
 
 test "a skidding pin bounces back off a wall" {
@@ -49,4 +49,14 @@ test "a pin crashes into its neighbor only if it gets there with some speed" {
 
   expect rack.pins[0].position().x > 136.0
   expect has_crashed == crashes
+}
+
+test "a cleared pin keeps its points, and can't be knocked again" {
+  var rack = row_of([25, -10, 50])
+  for index in [0, 1] { _ = rack.knock(index, at(300.0, 0.0), 0) }
+  rack.clear_away()
+  expect rack.pins.map(pin => pin.state) == [:cleared, :cleared, :standing] and rack.points == 15
+
+  cleared = copy rack
+  expect not rack.knock(1, at(300.0, 0.0), 1) and rack == cleared
 }

@@ -1,0 +1,95 @@
+import ../helpers { played, sample_game, waking_launch }
+import ./game { Game }
+import ./houses { House }
+import ./launch { Launch }
+import ./pins { Rack }
+import ./visit { Visit }
+
+fn play_out(edit game: Game, launch: Launch) {
+  game.launch(launch)
+  while game.phase() == :spinning { _ = game.step() }
+}
+
+// How many pins are standing, lying and cleared away.
+fn census(game: Game) -> (Int, Int, Int) {
+  pins = game.rack.pins
+  (
+    pins.count(pin => not pin.is_down()),
+    pins.count(pin => pin.is_lying()),
+    pins.count(pin => pin.is_cleared()),
+  )
+}
+
+test "clearing takes the lying pins, but only between visits, and changes nothing else" {
+  var game = Game(:cottage)
+  game.clear_away()
+  expect game == Game(:cottage)
+  game.launch(sample_game[0])
+  while game.phase() == :spinning {
+    expect not game.can_clear()
+    game.clear_away()
+    _ = game.step()
+  }
+
+  expect census(game) == (11, 7, 0) and game.can_clear()
+  visits = copy game.visits
+  game.clear_away()
+  expect census(game) == (11, 0, 7) and not game.can_clear()
+  expect game.score() == 70 and game.is_chinchilla_awake() and game.visits == visits
+  expect game.clearings == [false, true, false]
+}
+
+test "a finished game can't be cleared" {
+  var game = played(:cottage, sample_game)
+  game.clear_away()
+  expect game == played(:cottage, sample_game) and game.rack.has_lying_pins()
+}
+
+test "a clearing can help the next visit, or harm it" {
+  (house, first, second, as_left, as_cleared) = each(
+    (House.cottage, sample_game[0], waking_launch, (80, 150), (130, 200)),
+    (
+      House.cottage,
+      sample_game[0],
+      Launch { tip: :bead, spin: :counterclockwise, aim: 50 },
+      (135, 205),
+      (35, 105),
+    ),
+    (
+      House.manor,
+      Launch { tip: :cork, aim: 60, throw: 10 },
+      Launch { tip: :bead, aim: 80, throw: 8 },
+      (10, 45),
+      (25, 60),
+    ),
+  )
+
+  for (clears, expected) in [(false, as_left), (true, as_cleared)] {
+    var game = played(house, [first])
+    if clears { game.clear_away() }
+    play_out(edit game, second)
+    expect (game.visits[1].points(), game.score()) == expected
+  }
+}
+
+test "a visit after a clearing goes as it would in a house that never had those pins" (
+  house: House,
+  launches: [Launch; 3],
+) {
+  var game = played(house, launches[..1])
+  for launch in launches[1..] {
+    var bare = Rack(game.rack.pins.filter(pin => not pin.is_down()).map(pin => pin.spot))
+    var model = Visit(launch)
+    walls = house.plan().obstacles()
+    while not model.is_over() {
+      _ = model.step(game.plan, walls, edit bare, game.clock + model.ticks + 1)
+    }
+
+    score = game.score()
+    game.clear_away()
+    expect game.score() == score
+    play_out(edit game, launch)
+    expect game.visits.last() == model and game.score() == score + model.points()
+    expect game.rack.pins.filter(pin => not pin.is_cleared()) == bare.pins
+  }
+}

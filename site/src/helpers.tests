@@ -66,9 +66,19 @@ pub const sample_game = [
   Launch { tip: :needle, spin: :counterclockwise, aim: -40, throw: 8 },
 ]
 
-// After the sample game's first launch, this scores 80, since a lying pin wakes the chinchilla. On a
-// cleared floor it scores 130.
+// After the sample game's first launch, this scores 80, since a lying pin wakes the chinchilla. On
+// a cleared floor it scores 130.
 pub const waking_launch = Launch { tip: :cork, spin: :counterclockwise, aim: 60, throw: 8 }
+
+// Its visits score 70, 130 and 20. With no clearing they score 70, 80 and 30.
+pub const cleared_game = Itinerary {
+  house: :cottage,
+  launches: [sample_game[0], waking_launch, sample_game[1]],
+  clearings: [false, true, true],
+}
+
+pub const cleared_code =
+  "cottage/cork,24,5,clockwise/cleared,cork,60,8,counterclockwise/cleared,bead,28,5,clockwise"
 
 // The sample game with another last launch.
 pub fn ending_with(last: Launch) -> [Launch; 3] { [sample_game[0], sample_game[1], last] }

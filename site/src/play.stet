@@ -195,7 +195,7 @@ fn set_up(opening: Opening) {
     }
     :retry(itinerary, visits_made) => {
       @invitation = none
-      @game = Game.after(itinerary.house, itinerary.launches[..visits_made])
+      @game = Game.after(itinerary, visits_made)
       @chosen = itinerary.launches[visits_made]
     }
     :link(found) => {

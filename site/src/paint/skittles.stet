@@ -40,7 +40,8 @@ pub fn paint_spot(pen: Pen, pin: Pin) {
 pub fn paint_pin(pen: Pen, pin: Pin, clock: Int) {
   (progress, heading) = match pin.state {
     :standing => (0.0, Vector {})
-    :lying(fall) => (min(F64(clock - fall.tick) / ticks_to_fall, 1.0), lying_direction(fall.heading))
+    :lying(fall) =>
+      (min(F64(clock - fall.tick) / ticks_to_fall, 1.0), lying_direction(fall.heading))
     :cleared => return
   }
 

@@ -1,5 +1,5 @@
-// A house's five best games. Only their launches are saved, and their scores are found by playing
-// them, so the two can't disagree.
+// A house's five best games. Only their launches and clearings are saved, and their scores are
+// found by playing them, so the two can't disagree.
 import ./game { Game }
 import ./houses { House }
 import ./itinerary { Itinerary }
@@ -12,14 +12,13 @@ pub type Entry {
   pub readonly points: List<Int>,
   pub readonly score: Int,
 }
-  claim @score == Game.after(@itinerary.house, @itinerary.launches).score()
-  claim @points
-    == Game.after(@itinerary.house, @itinerary.launches).visits.map(visit => visit.points())
+  claim @score == Game.after(@itinerary).score()
+  claim @points == Game.after(@itinerary).visits.map(visit => visit.points())
 
 pub fn Entry.new(itinerary: Itinerary) -> Entry {
   claim result.itinerary == itinerary
 
-  game = Game.after(itinerary.house, itinerary.launches)
+  game = Game.after(itinerary)
   Entry { itinerary, points: game.visits.map(visit => visit.points()), score: game.score() }
 }
 
@@ -99,5 +98,5 @@ spec fn Album.does_justice_to(self, game: SavedGame, house: House) -> Bool {
   itinerary = Itinerary.from_code(game.code) else return true
   itinerary.house != house
     or @entries.any(entry => entry.itinerary == itinerary)
-    or (@entries.size == 5 and @entries[4].score >= Game.after(house, itinerary.launches).score())
+    or (@entries.size == 5 and @entries[4].score >= Game.after(itinerary).score())
 }

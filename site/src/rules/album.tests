@@ -1,4 +1,4 @@
-import ../helpers { ending_with, sample_game }
+import ../helpers { cleared_game, ending_with, sample_game }
 import ./launch { Launch }
 
 fn entry(launches: [Launch; 3]) -> Entry { Entry(Itinerary { house: :cottage, launches }) }
@@ -39,6 +39,17 @@ test "the same launches in another order are another game" {
   var album = Album {}
   _ = album.enter(entry(sample_game))
   expect album.enter(entry([sample_game[1], sample_game[0], sample_game[2]])) is :took(_, none)
+}
+
+test "the same launches with other clearings are another game, with its own score" {
+  var album = Album {}
+  for (second, third) in [(false, false), (false, true), (true, false), (true, true)] {
+    itinerary = Itinerary { ..cleared_game, clearings: [false, second, third] }
+    expect album.enter(Entry(itinerary)) is :took(_, none)
+  }
+
+  expect album.scores() == [230, 220, 180, 170] and album.entries[1].points == [70, 130, 20]
+  expect album.enter(Entry(cleared_game)) == :already_there
 }
 
 test "an album is read in the order that it was saved, with no repeats, strays or nonsense" {

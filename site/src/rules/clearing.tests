@@ -1,4 +1,4 @@
-import ../helpers { played, sample_game, waking_launch }
+import ../helpers { cleared_game, played, sample_game, waking_launch }
 import ./game { Game }
 import ./houses { House }
 import ./launch { Launch }
@@ -92,4 +92,11 @@ test "a visit after a clearing goes as it would in a house that never had those 
     expect game.visits.last() == model and game.score() == score + model.points()
     expect game.rack.pins.filter(pin => not pin.is_cleared()) == bare.pins
   }
+}
+
+test "a game that's taken up again has the earlier clearings, and leaves the next to the player" {
+  expect census(Game.after(cleared_game, 1)) == (11, 7, 0)
+  game = Game.after(cleared_game, 2)
+  expect census(game) == (8, 3, 7) and game.score() == 200 and game.can_clear()
+  expect game.clearings == [false, true, false]
 }

@@ -2,7 +2,7 @@
 // the player may clear them away.
 import ./house { Plan, Wall }
 import ./houses { House }
-import ./itinerary { Itinerary }
+import ./itinerary { Clearings, Itinerary, no_clearings }
 import ./launch { Launch }
 import ./motion { ticks_per_second }
 import ./pins { Rack }
@@ -11,7 +11,7 @@ import ./visit { Event, Visit }
 
 pub const visits_in_a_game = 3
 
-// How long a replay waits before each launch.
+// How long a replay waits before each launch. Any clearing comes halfway through, to be seen.
 const pause_ticks = ticks_per_second * 5 / 4
 
 pub type Phase = aiming | spinning | finished
@@ -22,9 +22,7 @@ pub type Game {
   walls: List<Wall>,
   pub readonly rack: Rack,
   pub readonly visits: List<Visit> = [],
-
-  // For each visit, whether the floor was cleared just before it.
-  pub readonly clearings: [Bool; visits_in_a_game] = [false; visits_in_a_game],
+  pub readonly clearings: Clearings = no_clearings,
   pub readonly clock: Int = 0,
   pub readonly is_handed_in: Bool = false,
 
@@ -47,6 +45,10 @@ pub type Game {
     script.house == @house
       and not @is_handed_in
       and every i, visit in @visits { visit.launch == script.launches[i] }
+  }
+  // It clears the floor only where its script does.
+  claim if @script is some(script) {
+    every i, is_cleared in @clearings { script.clearings[i] or not is_cleared }
   }
   claim every method { @script == old @script }
   claim every method except [hand_in] { @is_handed_in == old @is_handed_in }
@@ -90,18 +92,23 @@ pub fn Game.replay(script: Itinerary) -> Game {
 
 pub fn Game.is_replay(self) -> Bool { @script is not none }
 
-// The game as it stands once each of these launches has been played out.
-pub fn Game.after(house: House, launches: [Launch]) -> Game {
-  require launches.size <= visits_in_a_game
-  claim result.house == house and not result.is_replay() and not result.is_handed_in
-  claim result.visits.size == launches.size and result.visits.all(visit => visit.is_over())
-  claim every i, launch in launches { result.visits[i].launch == launch }
+// The game as it stands once its first few visits have been played out. Whether to clear the floor
+// for the next is left to the player.
+pub fn Game.after(itinerary: Itinerary, visits_made: Int = visits_in_a_game) -> Game {
+  require 0 <= visits_made <= visits_in_a_game
+  claim result.house == itinerary.house and not result.is_replay() and not result.is_handed_in
+  claim result.visits.size == visits_made and result.visits.all(visit => visit.is_over())
+  claim every i in 0..visits_made { result.visits[i].launch == itinerary.launches[i] }
+  claim every i, is_cleared in result.clearings {
+    if is_cleared { i < visits_made and itinerary.clearings[i] }
+  }
 
-  var game = Game(house)
-  for made, launch in launches {
+  var game = Game(itinerary.house)
+  for made in 0..visits_made {
     invariant game.visits.size == made and game.phase() != :spinning
 
-    game.launch(launch)
+    if itinerary.clearings[made] { game.clear_away() }
+    game.launch(itinerary.launches[made])
     while game.phase() == :spinning { _ = game.step() }
   }
 
@@ -126,11 +133,16 @@ pub fn Game.itinerary(self) -> Itinerary? {
   claim (result is none) == (@visits.size < 3)
   claim if result is some(itinerary) {
     itinerary.house == @house
+      and itinerary.clearings == @clearings
       and every i, visit in @visits { itinerary.launches[i] == visit.launch }
   }
 
   [first, second, third] = @visits else return none
-  Itinerary { house: @house, launches: [first.launch, second.launch, third.launch] }
+  Itinerary {
+    house: @house,
+    launches: [first.launch, second.launch, third.launch],
+    clearings: @clearings,
+  }
 }
 
 // Once she's woken, she stays up until the next launch.
@@ -194,13 +206,22 @@ pub fn Game.scripted_launch(self) -> Launch? {
   script.launches[if @phase() == :aiming { @visits.size } else { @visits.size - 1 }]
 }
 
-// Makes a replay's next launch, if it has paused for long enough.
+// Makes a replay's next clearing or launch, if it has paused for long enough.
 pub fn Game.follow_script(edit self) {
   claim if not @is_replay() { identical(self, old self) }
-  claim identical(@rack, old @rack)
+  claim if @clearings == old @clearings { identical(@rack, old @rack) }
 
-  if @phase() != :aiming or @clock - (@visits.last()?.last_tick else 0) < pause_ticks { return }
-  if @scripted_launch() is some(launch) { @visits.push(Visit(launch)) }
+  // A launch that came after a clearing finds no pin lying.
+  claim if @script is some(script) and @visits.size > old @visits.size {
+    if script.clearings[old @visits.size] { not @rack.has_lying_pins() }
+  }
+
+  script = @script else return
+  if @phase() != :aiming { return }
+  paused = @clock - (@visits.last()?.last_tick else 0)
+  (clears, launch) = (script.clearings[@visits.size], script.launches[@visits.size])
+  if clears and paused >= pause_ticks / 2 { @clear_floor() }
+  if paused >= pause_ticks { @visits.push(Visit(launch)) }
 }
 
 pub fn Game.step(edit self) -> List<Event> {

@@ -188,16 +188,18 @@ test "the pins that lie in the study are still there a second after the next lau
 }
 
 test "a game that's played at once goes as it does by hand, however long the player takes to aim" (
-  house: House,
-  turns: [(u8, Launch); 3],
+  itinerary: Itinerary,
+  pauses: [u8; 3],
 ) {
-  var by_hand = Game(house)
-  for (idle_ticks, launch) in turns {
+  var by_hand = Game(itinerary.house)
+  for i, idle_ticks in pauses {
     for _ in 0..idle_ticks { _ = by_hand.step() }
-    _ = by_hand.play_out(launch)
+    if itinerary.clearings[i] { by_hand.clear_away() }
+    _ = by_hand.play_out(itinerary.launches[i])
   }
 
-  at_once = Game.after(house, turns.map(turn => turn.1))
+  at_once = Game.after(itinerary)
+  expect at_once.itinerary() == by_hand.itinerary()
   expect at_once.score() == by_hand.score()
   expect at_once.rack.pins.map(pin => pin.position())
     == by_hand.rack.pins.map(pin => pin.position())
@@ -206,20 +208,29 @@ test "a game that's played at once goes as it does by hand, however long the pla
   }
 }
 
-test "a replay plays its script by itself, takes no other launch, and hands in nothing" (
+test "a replay plays its script by itself, takes no other launch or clearing, and hands in nothing" (
   script: Itinerary,
   meddling: Launch,
 ) {
   var replay = Game.replay(script)
   while replay.phase() != :finished {
+    replay.clear_away()
     replay.launch(meddling)
     _ = replay.step()
     replay.follow_script()
   }
 
   var by_hand = Game(script.house)
-  for launch in script.launches { _ = by_hand.play_out(launch) }
-  expect replay.itinerary() == script and replay.score() == by_hand.score()
+  var clearings = no_clearings
+  for i, launch in script.launches {
+    // A generated script may ask for a clearing where there's nothing to clear.
+    clearings[i] = script.clearings[i] and by_hand.rack.has_lying_pins()
+    if clearings[i] { by_hand.clear_away() }
+    _ = by_hand.play_out(launch)
+  }
+
+  expect replay.itinerary() == Itinerary { ..script, clearings }
+    and replay.score() == by_hand.score()
   expect replay.visits.map(visit => visit.trail) == by_hand.visits.map(visit => visit.trail)
   if replay.hand_in() is some(final) { panic("it handed in {final.open().1}") }
 }

@@ -1,4 +1,4 @@
-import ../helpers { sample_game }
+import ../helpers { cleared_code, cleared_game, sample_game }
 
 // Albums and links hold codes like this one, so it has to go on being read.
 const sample_code = "cottage/cork,24,5,clockwise/bead,28,5,clockwise/needle,-40,8,counterclockwise"
@@ -6,6 +6,10 @@ const sample_code = "cottage/cork,24,5,clockwise/bead,28,5,clockwise/needle,-40,
 test "a code has the house, and then each launch" {
   itinerary = Itinerary { house: :cottage, launches: sample_game }
   expect itinerary.code() == sample_code and Itinerary.from_code(sample_code) == itinerary
+}
+
+test "a code marks each launch that came after a clearing" {
+  expect cleared_game.code() == cleared_code and Itinerary.from_code(cleared_code) == cleared_game
 }
 
 test "any itinerary reads back from its code, and none from a code that's cut short" (
@@ -21,6 +25,10 @@ test "a code has to hold a house and exactly three allowed launches" {
     ("cottage", "castle"),
     ("cottage/", ""),
     ("cork", "spike"),
+    ("bead", "swept,bead"),
+    ("bead", "cleared,cleared,bead"),
+    ("bead", "cleared/bead"),
+    ("counterclockwise", "counterclockwise,cleared"),
     ("counterclockwise", "sideways"),
     (",24,", ",86,"),
     (",24,", ",-86,"),

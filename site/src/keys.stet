@@ -12,6 +12,7 @@ pub type Action =
   | next_tip
   | reverse_spin
   | hurry
+  | clear_away
   | stop
   | new_game
   | album
@@ -20,6 +21,7 @@ pub type Action =
 pub const commands: List<Command<Action>> = [
   Command { id: :launch, label: "Launch", keys: "l" },
   Command { id: :hurry, label: "Hurry", keys: "h" },
+  Command { id: :clear_away, label: "Clear away", keys: "c" },
   Command { id: :aim(-1), label: "Aim left", keys: "left" },
   Command { id: :aim(1), label: "Aim right", keys: "right" },
   Command { id: :throw(1), label: "Throw harder", keys: "up" },
@@ -51,6 +53,7 @@ fn perform(chosen: Action) {
     :reverse_spin =>
       play.choose_spin(if next.spin == :clockwise { :counterclockwise } else { :clockwise })
     :hurry => play.toggle_hurry()
+    :clear_away => play.clear_away()
     :stop => play.stop_replay()
     :new_game => play.start_game(play.game.house)
     :album => play.open(:album)

@@ -31,6 +31,7 @@ var chosen = Launch { aim: 28 }
 
 pub live phase = @game.phase()
 pub live can_aim = @game.awaits_player() and @invitation is none
+pub live can_clear = @can_aim and @game.can_clear()
 pub live can_stop = @game.is_replay() and @phase != :finished
 
 // A friend's game, which is on offer in place of a new one until it's taken up or left.
@@ -79,7 +80,7 @@ pub var path: List<Vector> = []
 
 task foresee {
   run while @phase == :aiming
-  restart on @launch, @game_number, @game.visits.size
+  restart on @launch, @game_number, @game.visits.size, @game.clearings
 
   @path = @game.foresee(@launch, foreseen_ticks)
 }
@@ -146,6 +147,10 @@ pub fn let_go() {
   sound.switch_on()
   @game.launch(@launch)
   @is_link_broken = false
+}
+
+pub fn clear_away() {
+  if @can_clear { @game.clear_away() }
 }
 
 pub fn toggle_hurry() { @is_hurrying = not @is_hurrying }

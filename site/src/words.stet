@@ -41,9 +41,10 @@ pub fn signed(value: Int) -> Text {
   if value > 0 { "+{value}" } else { number(value) }
 }
 
-pub fn launch_summary(launch: Launch) -> Text {
+pub fn launch_summary(launch: Launch, was_cleared: Bool) -> Text {
   spin = spin_name(launch.spin).lower_ascii()
-  "{tip_name(launch.tip)}, {spin}, {aim(launch.aim).lower_ascii()}, throw {launch.throw}"
+  floor = if was_cleared { ", floor cleared" } else { "" }
+  "{tip_name(launch.tip)}, {spin}, {aim(launch.aim).lower_ascii()}, throw {launch.throw}{floor}"
 }
 
 // A sentence on how the game stands.

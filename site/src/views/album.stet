@@ -49,7 +49,7 @@ view Kept(place: Int, entry: Entry) {
     </h3>
     <dl>
       for i, launch in entry.itinerary.launches key i {
-        <dt>{words.launch_summary(launch)}</dt>
+        <dt>{words.launch_summary(launch, entry.itinerary.clearings[i])}</dt>
         <dd>{words.signed(entry.points[i])}</dd>
       }
     </dl>

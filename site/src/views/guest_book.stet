@@ -15,16 +15,18 @@ pub view GuestBook() {
       </p>
     }
     <ol>
-      for i, visit in play.game.visits key i { <Entry visit={visit}/> }
+      for i, visit in play.game.visits key i {
+        <Entry visit={visit} was_cleared={play.game.clearings[i]}/>
+      }
     </ol>
   </section>
 }
 
-view Entry(visit: Visit) {
+view Entry(visit: Visit, was_cleared: Bool) {
   <li>
     <strong class="rooms">{visit.rooms.join(", ")}</strong>
     <strong class="points" class.loss={visit.points() < 0}>{words.signed(visit.points())}</strong>
-    <small class="launch">{words.launch_summary(visit.launch)}</small>
+    <small class="launch">{words.launch_summary(visit.launch, was_cleared)}</small>
     <div class="tally">
       for i, value in visit.fallen key i {
         <span class.loss={value < 0}>{words.signed(value)}</span>

@@ -15,6 +15,10 @@ fieldset { min-width: 0; margin: 0; padding: 0; border: 0 }
 .slider input { flex: 1; min-width: 0 }
 .reading { flex: 0 0 4.2rem; white-space: nowrap; color: var(--muted-foreground); font-variant-numeric: tabular-nums; text-align: right }
 
-.go { display: flex; gap: 0.4rem }
+.go { display: flex; flex-wrap: wrap; gap: 0.4rem }
 .go button { height: 2.75rem }
 .go .primary { flex: 1 }
+
+/* A replay's Stop makes four buttons, which have to share a row on a phone. */
+.crowded button { padding-inline: 0.45rem }
+.crowded .clear { width: min-content; white-space: normal; line-height: 1.1 }

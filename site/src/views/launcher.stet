@@ -12,7 +12,7 @@ pub view Launcher() {
       <SpinChoice/>
       <Sliders/>
     </fieldset>
-    <div class="go">
+    <div class="go" class.crowded={play.can_stop}>
       <button
         class="primary"
         data-tip="Let the top go"
@@ -40,6 +40,15 @@ pub view Launcher() {
           <Icon name={icons.square}/>"Stop"
         </button>
       }
+      <button
+        class="clear"
+        data-tip="Take the fallen pins out of the house"
+        data-tip-keys="C"
+        disabled={not play.can_clear}
+        on.click={play.clear_away()}
+      >
+        "Clear away"
+      </button>
     </div>
   </section>
 }

@@ -1,7 +1,7 @@
 import test_tabs { BrowserTab, becomes_true, css, role, wait }
 import ./helpers {
-  album_scores, choose, ending_with, house_button, in_entry, open_game, pay_visit, played,
-  sample_game, save_games, text_of,
+  album_scores, choose, cleared_code, cleared_game, ending_with, house_button, in_entry, open_game,
+  pay_visit, played, sample_game, save_games, text_of,
 }
 import ./rules/itinerary { Itinerary }
 import ./rules/launch { Launch }
@@ -38,6 +38,30 @@ test "a finished game takes a place in its own house's album, and outlasts a rel
     tab.click(house_button(house))
     expect album_scores(tab).is_empty()
   }
+}
+
+test "a game with clearings counts like any other, and is kept and sent with them" {
+  set_time_limit(120s)
+  tab = open_game()
+  save_games(tab, [cleared_game.launches])
+  for launch in cleared_game.launches {
+    tab.press("c")
+    pay_visit(tab, launch)
+  }
+
+  expect text_of(tab, ".best") == "220"
+    and tab.has_text(css(".ending"), "toppled 12 of the 15 pins")
+  expect text_of(tab, ".placing") == "It takes first place in the album."
+  expect tab.stored(:local, "album/{cleared_code}") == "1"
+  tab.click("Copy link")
+  expect (tab.copied() else "").ends_with("/#{cleared_code}")
+
+  tab.reload()
+  tab.click("Album")
+  expect text_of(tab, ".entry .total") == "220 | 180"
+  expect text_of(tab, ".entry dd") == "+70 | +130 | +20 | +70 | +80 | +30"
+  expect tab.texts(css(".entry dt")).map(line => line.ends_with(", floor cleared"))
+    == [false, true, true, false, false, false]
 }
 
 test "a best from before the album stays, with its stars, but has no entry" {

@@ -1,7 +1,7 @@
 import test_tabs { css, role, wait }
 import ./helpers {
-  album_scores, chosen_house, figures, friends_code, house_button, open_game, pay_visit,
-  sample_game, save_games, saved_texts, text_of, watch_to_the_end,
+  album_scores, chosen_house, cleared_code, figures, friends_code, house_button, open_game,
+  pay_visit, sample_game, save_games, saved_texts, text_of, watch_to_the_end,
 }
 import ./rules/launch { Launch }
 
@@ -34,6 +34,18 @@ test "a copied link shows its game in another browser, which can watch it and sa
   expect saved_texts(friend).is_empty()
 }
 
+test "a link to a game with clearings shows its score, and its replay clears where its player did" {
+  set_time_limit(120s)
+  tab = open_game(address: "/#{cleared_code}")
+  expect text_of(tab, ".invitation .total") == "220"
+  tab.click("Watch")
+  watch_to_the_end(tab)
+  expect text_of(tab, ".points") == "+70 | +130 | +20" and tab.is_visible("Beat it")
+  expect tab.texts(css(".launch")).map(line => line.ends_with(", floor cleared"))
+    == [false, true, true]
+  expect saved_texts(tab).is_empty()
+}
+
 test "a sent game takes no launch, returns when its replay is stopped, and stays in its house" {
   tab = open_game(address: "/#{friends_code}")
   tab.press("l")
@@ -56,6 +68,10 @@ test "a link that holds no game gets a message and a new game, and changes nothi
     friends_code.cut_last('/').0[..],
     friends_code.replace("townhouse", "castle"),
     "%ff%",
+
+    // No pin is lying before the first visit, or after one that topples none.
+    friends_code.replace("townhouse/", "townhouse/cleared,"),
+    cleared_code.replace("cork,60,8,counterclockwise", "cork,-70,2,clockwise"),
   )
 
   other = open_game()

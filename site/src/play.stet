@@ -6,7 +6,7 @@ import ./albums
 import ./links
 import ./paint/effect { Effect }
 import ./rules/album { Entry, Placing }
-import ./rules/game { FinalScore, Game }
+import ./rules/game { FinalScore, Game, can_be_played }
 import ./rules/houses { House }
 import ./rules/itinerary { Itinerary }
 import ./rules/launch { Aim, Launch, Throw }
@@ -53,7 +53,12 @@ task open_link {
   restart on router.fragment()
 
   code = router.fragment()
-  if not code.is_empty() { start(:link(Itinerary.from_code(code))) }
+  if not code.is_empty() { start(:link(read_link(code))) }
+}
+
+fn read_link(code: Str) -> Itinerary? {
+  itinerary = try Itinerary.from_code(code)
+  if can_be_played(itinerary) { itinerary } else { none }
 }
 
 live records = storage.slot("records", Records {})

@@ -47,8 +47,10 @@ test "a replay shows each launch, locks the controls, and stops without asking" 
   tab.press("h")
   expect becomes_true(7s, () => figures(tab) == ["70", "2 of 3"])
   expect controls(tab) == "Bead | Clockwise | 28° right | 5 of 10" and tab.is_disabled("Launch")
+  expect tab.is_disabled("Clear away")
+  tab.press("c")
   wait(2s)
-  expect tab.count(css("li")) == 2
+  expect tab.count(css("li")) == 2 and not tab.has_text(css(".guest-book"), "floor cleared")
 
   if each(true, false) { tab.click("Stop") } else { tab.press("escape") }
   expect figures(tab) == ["0", "1 of 3"] and tab.is_enabled("Launch")

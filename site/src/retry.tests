@@ -1,7 +1,7 @@
 import test_tabs { BrowserTab, css, wait }
 import ./helpers {
-  album_scores, choose, controls, ending_with, figures, floor_sample, in_entry, open_game,
-  pay_visit, sample_game, save_games, text_of,
+  album_scores, choose, cleared_code, cleared_game, controls, ending_with, figures, floor_sample,
+  in_entry, open_game, pay_visit, sample_game, save_games, text_of,
 }
 import ./rules/launch { Launch }
 
@@ -87,4 +87,17 @@ test "trying again asks first, and then shows that game's trails and dots, and n
   tab.click("Give up")
   wait(3s)
   expect floor_sample(tab) == by_hand
+}
+
+test "trying again repeats the earlier clearings, and leaves the next one to the player" {
+  set_time_limit(120s)
+  tab = open_game()
+  tab.store(:local, "album/{cleared_code}", "1")
+  tab.click("Album")
+  tab.click("Try again from visit 3")
+  expect figures(tab) == ["200", "3 of 3"] and tab.is_enabled("Clear away")
+  pay_visit(tab, cleared_game.launches[2])
+  expect text_of(tab, ".points") == "+70 | +130 | +30" and album_scores(tab) == ["230", "220"]
+  expect tab.texts(css(".launch")).map(line => line.ends_with(", floor cleared"))
+    == [false, true, false]
 }

@@ -100,3 +100,14 @@ test "a game that's taken up again has the earlier clearings, and leaves the nex
   expect census(game) == (8, 3, 7) and game.score() == 200 and game.can_clear()
   expect game.clearings == [false, true, false]
 }
+
+test "a replay shows the lying pins for a while, and then the cleared floor, before it launches" {
+  var replay = Game.replay(cleared_game), lying = List<Int>()
+  while replay.visits.size < 2 {
+    _ = replay.step()
+    replay.follow_script()
+    if replay.phase() == :aiming and replay.visits.size == 1 { lying.push(census(replay).1) }
+  }
+
+  expect lying == List.filled(75, 7) + List.filled(75, 0)
+}

@@ -115,6 +115,11 @@ pub fn Game.after(itinerary: Itinerary, visits_made: Int = visits_in_a_game) -> 
   game
 }
 
+// Only playing it can tell whether each of its clearings has a pin to clear.
+pub fn can_be_played(itinerary: Itinerary) -> Bool {
+  itinerary.clearings == no_clearings or Game.after(itinerary).clearings == itinerary.clearings
+}
+
 pub fn Game.phase(self) -> Phase {
   claim (result == :finished) == (@visits.count(visit => visit.is_over()) == 3)
 

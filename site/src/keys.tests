@@ -60,11 +60,13 @@ test "the help gives the rules and the keys, which do nothing until it's closed"
   expect tab.is_enabled("Launch") and not tab.is_visible(role(:dialog))
 }
 
-test "the help explains the album" {
+test "the help explains clearing away and the album" {
   tab = open_game()
   tab.click("How to play")
-  expect tab.texts(css(".help strong")) == ["Watch", "Try again from", "Copy link", "Beat it"]
+  expect tab.texts(css(".help strong"))
+    == ["Clear away", "Watch", "Try again from", "Copy link", "Beat it"]
   expect tab.has_text(role(:dialog), "Open the album")
+  expect text_of(tab, ".keys dl > div:nth-child(3) :is(dt, dd)") == "Clear away | C"
 }
 
 test "a kept game can be watched, tried again and sent from the keyboard" {

@@ -36,6 +36,11 @@ pub view Help() {
             "loses {waking_penalty}. She's asleep again by the next launch."
           </li>
           <li>"The top wobbles more as it tires. The turn ends when its rim touches the floor."</li>
+          <li>
+            "Between visits, "<strong>"Clear away"</strong>" takes all the fallen pins out of the "
+            "house, so that no later top can send them into a pin or the basket. They keep the "
+            "points that they won or lost. It's free, but it can't be undone."
+          </li>
         </ul>
         <h3>"The album"</h3>
         <p>

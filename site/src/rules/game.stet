@@ -51,6 +51,9 @@ pub type Game {
     every i, is_cleared in @clearings { script.clearings[i] or not is_cleared }
   }
   claim every method { @script == old @script }
+  claim every method except [clear_away, follow_script, clear_floor] {
+    @clearings == old @clearings
+  }
   claim every method except [hand_in] { @is_handed_in == old @is_handed_in }
   claim every method {
     identical(@plan, old @plan) and identical(@walls, old @walls)
@@ -63,6 +66,12 @@ pub type Game {
   }
   claim every method {
     every i in 0..(old @visits.size) { @clearings[i] == (old @clearings)[i] }
+  }
+  // A clearing that no visit has yet followed is the next one's, and has left no pin lying.
+  claim every i in @visits.size..visits_in_a_game {
+    if @clearings[i] {
+      i == @visits.size and @visits.all(visit => visit.is_over()) and not @rack.has_lying_pins()
+    }
   }
   // No pin leaves the house unless a clearing is on record, and none comes back.
   claim if not @clearings.has(true) { not @rack.pins.any(pin => pin.is_cleared()) }
@@ -103,9 +112,16 @@ pub fn Game.after(itinerary: Itinerary, visits_made: Int = visits_in_a_game) -> 
     if is_cleared { i < visits_made and itinerary.clearings[i] }
   }
 
+  claim before Game.launch(game, _) {
+    if itinerary.clearings[game.visits.size] { not game.rack.has_lying_pins() }
+  }
+
   var game = Game(itinerary.house)
   for made in 0..visits_made {
     invariant game.visits.size == made and game.phase() != :spinning
+    invariant every i, is_cleared in game.clearings {
+      if is_cleared { i < made and itinerary.clearings[i] }
+    }
 
     if itinerary.clearings[made] { game.clear_away() }
     game.launch(itinerary.launches[made])
@@ -178,7 +194,7 @@ pub fn Game.launch(edit self, launch: Launch) {
 }
 
 pub fn Game.can_clear(self) -> Bool {
-  claim result == (@awaits_player() and @rack.pins.any(pin => pin.state is :lying(_)))
+  claim result == (@phase() == :aiming and @script is none and @rack.has_lying_pins())
 
   @awaits_player() and @rack.has_lying_pins()
 }
@@ -199,6 +215,7 @@ pub fn Game.clear_away(edit self) {
 
 fn Game.clear_floor(edit self) {
   require @phase() == :aiming
+  proved require if @script is some(script) { script.clearings[@visits.size] }
 
   if not @rack.has_lying_pins() { return }
   @rack.clear_away()
@@ -215,6 +232,7 @@ pub fn Game.scripted_launch(self) -> Launch? {
 pub fn Game.follow_script(edit self) {
   claim if not @is_replay() { identical(self, old self) }
   claim if @clearings == old @clearings { identical(@rack, old @rack) }
+  claim @score() == old @score()
 
   // A launch that came after a clearing finds no pin lying.
   claim if @script is some(script) and @visits.size > old @visits.size {

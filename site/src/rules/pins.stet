@@ -107,7 +107,11 @@ pub fn Rack.halt(edit self) {
   }
 }
 
-pub fn Rack.has_lying_pins(self) -> Bool { @pins.any(pin => pin.is_lying()) }
+pub fn Rack.has_lying_pins(self) -> Bool {
+  claim result == @pins.any(pin => pin.state is :lying(_))
+
+  @pins.any(pin => pin.is_lying())
+}
 
 // Takes every lying pin out of the house, and leaves the rest alone.
 pub fn Rack.clear_away(edit self) {

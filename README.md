@@ -48,7 +48,7 @@ The ticket left these open:
 - A game that's tried again from visit 2 or 3 is under way at once, so leaving it asks first. A replay is never under way.
 - A friend's game stands in place of the launch controls until the player chooses **Beat it**, another house or **Try again from**. Until then it stays in the address, so a reload shows it again. Opening another link ends a challenge.
 - Anything after a `#` in the page's address is taken to be a link, as in `#cottage/cork,24,5,clockwise/bead,28,5,clockwise/needle,-40,8,counterclockwise`. A launch is its tip, aim, throw and spin, and an aim to the left is negative.
-- No score is saved in an album or sent in a link. The launches are played again to find it, which takes under a fifth of a second on a desktop for the longest full album. A later change to the physics or a house would therefore change those scores.
+- No score is saved in an album or sent in a link. The game is played again to find it, which takes under a fifth of a second on a desktop for the longest full album. A later change to the physics or a house would therefore change those scores.
 - If the browser won't save a game, the ending says so, and the album stays as it was.
 
 ## The rules, and how they're checked
@@ -65,15 +65,17 @@ The top's speed and energy are whole numbers, so the proofs about them are exact
 | The top wobbles more widely as it tires | Every tick takes some spin, and leaves the top leaning no less | That its path and its trail swing ever wider, which is measured on a floor with no walls |
 | The turn ends when the rim touches the floor | A visit is over just when the top leans far enough for that, which is within a minute of the game's time. With less spin it never leans less. After that, nothing changes place or scores until the next launch | That the top is drawn at that angle. It's then drawn rolling to rest on the spot |
 | A visit wins or loses points only for what its own top set going | Every pin is still between visits, and at each launch. A still pin crashes into nothing, and a tick that finds a pin still leaves it in the same place | That, over a whole visit, a lying pin stays still until the top touches it, and that each fall and each waking traces back to that top |
+| Clearing keeps the score, and a cleared pin does nothing more | Clearing changes nothing unless it's the player's turn to aim and a pin is lying. Then it leaves none lying, and the score, the standing pins and the visits so far are as they were. A cleared pin still counts as down, never comes back, and crashes into nothing, so by the rows above it can't score, topple a pin or wake her | That the next visit goes as it would in a house that never had those pins. That the button and the key clear the floor, that the pins go from the picture, that the dots follow, and what the guest book says |
+| A game in which nothing is cleared goes as it did | No pin leaves the house in a game with no clearing on record, and neither a launch nor a tick records one | That thirty games give the scores, and leave the tops and pins in the places, that they did before there was clearing |
 | The player can only watch | A launch changes nothing while a top is spinning, after the third, or in a replay. Otherwise it sends a top with the chosen tip and spin. A visit that has ended never changes | That the top sets off with the chosen aim and throw, that the controls are locked, and that hurrying and the frame rate don't change the result |
-| A finished game's score is entered once, and an unfinished game's never | The player's own game hands in its house, launches and score just once, and only after its third rim is down. Only the function that takes that score, and the sound's switch, can save through Stet's storage. Entering a score never lowers a house's best, or changes another house's | That the page asks for the score as soon as the game ends, saves it once, and changes the records in no other way as it does so. That two tabs keep each other's scores |
-| A kept or sent game's score is what its launches score | An entry's points and score are those of a new game in its house, in which just its launches were played out, in order, by the same rules as any game | That the time taken to aim changes nothing, so that this is also the score by hand. That a link or a saved game reads back as the same launches, and that the page shows the entry's figures |
-| Watching, or opening a link, changes no album or best | A replay makes only its own game's launches, and is never handed in. A game is entered in an album or the bests only once it has been handed in | That **Watch** starts a replay, and that a link starts only an unplayed game |
+| A finished game's score is entered once, and an unfinished game's never | The player's own game hands in its house, launches, clearings and score just once, and only after its third rim is down. Only the function that takes that score, and the sound's switch, can save through Stet's storage. Entering a score never lowers a house's best, or changes another house's | That the page asks for the score as soon as the game ends, saves it once, and changes the records in no other way as it does so. That two tabs keep each other's scores |
+| A kept or sent game's score is what its launches and clearings score | An entry's points and score are those of a new game in its house, in which just its launches were played out, in order, by the same rules as any game. The floor is cleared only where the entry says, and no pin is then lying at that launch | That the time taken to aim changes nothing, so that this is also the score by hand. That a link or a saved game reads back as the same launches and clearings, and that the page shows the entry's figures |
+| Watching, or opening a link, changes no album or best | A replay makes only its own game's launches and clearings, and is never handed in. A game is entered in an album or the bests only once it has been handed in | That **Watch** starts a replay, and that a link starts only an unplayed game |
 | An album loses no game, except its fifth to a better one | An album has at most five games, highest first, with none twice. A game goes after those that scored as much, and is refused just when it's already there or doesn't beat the fifth. Entering one displaces at most the fifth, and only for a higher score. A saved game is erased only once it has been displaced and a new one has been saved. Of the saved games that can be read, a house's album leaves one out only if it has five that scored as much | That ties keep their order through a reload, that each game is saved and erased under its own key, and that two tabs keep each other's games |
 
 The proof about the page rests on Stet's experimental model of one.
 
-All the rest is only tested: that nothing gets through a wall, that the dots match the path, that further rooms have better pins, that three stars can be earned in each house, that **Try again from** and **Beat it** start the right game, that the top waits behind a dialog, and what the page shows and saves. The tests play the sounds, but nobody has listened to them.
+All the rest is only tested: that nothing gets through a wall, that the dots match the path, that further rooms have better pins, that three stars can be earned in each house, that **Try again from** and **Beat it** start the right game, that a link which can't be played is refused, that the top waits behind a dialog, and what the page shows and saves. The tests play the sounds, but nobody has listened to them.
 
 ## What the brief left open
 

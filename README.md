@@ -53,29 +53,33 @@ The ticket left these open:
 
 ## The rules, and how they're checked
 
-The top's speed and energy are whole numbers, so the proofs about them are exact. All the proofs cover calls that return, and it isn't proved that no call panics. The game moves in ticks, 120 to a second, and things touch only if they overlap in one. A skidding pin is given half a millimeter more.
+The game moves in ticks, 120 to a second, and things touch only if they overlap in one. A skidding pin is given half a millimeter more. The top's speed and energy are whole numbers, so the proofs about them are exact.
+
+It isn't proved that the game never stops with an error or hangs. The proofs about saving also rely on Stet's model of a page, which is experimental. Three things are only tested, whichever rule they serve:
+
+- **Measuring:** how far things move in a tick, how far apart they are, where the walls are and which way they face.
+- **The page:** that each button and key does what it says, and that the picture, the dots and the figures match the game.
+- **The browser's storage:** that the right thing is saved and read back, that a failed save is noticed, and that two tabs keep each other's games and bests.
 
 | Rule | Proved | Only tested |
 |-|-|-|
-| Each pin scores or penalizes exactly once, when it falls | A game starts with each of its house's pins standing. At every tick, the score is the value of the pins that are down, less 50 for each visit that woke the chinchilla. No pin stands up again or changes its value during a game | |
-| A standing pin falls when it's hit | It falls in the tick that the top rolls into it or another pin crashes into it, and in no other. A pin crashes into something just when it's heading for it, and its slide in that tick ends within reach at over 45 mm a second | How far things move in a tick, and the measuring of distance and direction. That no pin stands where a wall could push the top into it |
-| A bump of the basket wakes the chinchilla | She wakes in the tick that the top rolls into it, a wall pushes the top there, or a pin crashes into it, and in no other. A waking is never taken back | The same measuring, and where a wall pushes the top to |
-| A wall's kick follows the spin | While the top is upright, every brush with a wall begins with a kick, in the direction that the spin would roll the top. It gets another whenever it presses into a wall, up to the two of a corner in one tick, and no others. That much is proved of ticks in which the top topples no pin. The spin never reverses. If the top is in any wall, a contact is found | How far off a wall is, which way it faces, which of two is met first, and how hard the kick is. That the top can't meet a standing pin and a wall in one tick, and that a house's plan gives all of its walls |
-| The kick is paid for out of the top's energy | The spin loses more energy than the kick adds to a plain bounce. The top's whole energy falls at every brush and in every tick | |
-| The top wobbles more widely as it tires | Every tick takes some spin, and leaves the top leaning no less | That its path and its trail swing ever wider, which is measured on a floor with no walls |
-| The turn ends when the rim touches the floor | A visit is over just when the top leans far enough for that, which is within a minute of the game's time. With less spin it never leans less. After that, nothing changes place or scores until the next launch | That the top is drawn at that angle. It's then drawn rolling to rest on the spot |
-| A visit wins or loses points only for what its own top set going | Every pin is still between visits, and at each launch. A still pin crashes into nothing, and a tick that finds a pin still leaves it in the same place | That, over a whole visit, a lying pin stays still until the top touches it, and that each fall and each waking traces back to that top |
-| Clearing keeps the score, and a cleared pin does nothing more | Clearing changes nothing unless it's the player's turn to aim and a pin is lying. Then it leaves none lying, and the score, the standing pins and the visits so far are as they were. A cleared pin still counts as down, never comes back, and crashes into nothing, so by the rows above it can't score, topple a pin or wake her | That the next visit goes as it would in a house that never had those pins. That the button and the key clear the floor, that the pins go from the picture, that the dots follow, and what the guest book says |
-| A game in which nothing is cleared goes as it did | No pin leaves the house in a game with no clearing on record, and neither a launch nor a tick records one | That thirty games give the scores, and leave the tops and pins in the places, that they did before there was clearing |
-| The player can only watch | A launch changes nothing while a top is spinning, after the third, or in a replay. Otherwise it sends a top with the chosen tip and spin. A visit that has ended never changes | That the top sets off with the chosen aim and throw, that the controls are locked, and that hurrying and the frame rate don't change the result |
-| A finished game's score is entered once, and an unfinished game's never | The player's own game hands in its house, launches, clearings and score just once, and only after its third rim is down. Only the function that takes that score, and the sound's switch, can save through Stet's storage. Entering a score never lowers a house's best, or changes another house's | That the page asks for the score as soon as the game ends, saves it once, and changes the records in no other way as it does so. That two tabs keep each other's scores |
-| A kept or sent game's score is what its launches and clearings score | An entry's points and score are those of a new game in its house, in which just its launches were played out, in order, by the same rules as any game. The floor is cleared only where the entry says, and no pin is then lying at that launch | That the time taken to aim changes nothing, so that this is also the score by hand. That a link or a saved game reads back as the same launches and clearings, and that the page shows the entry's figures |
-| Watching, or opening a link, changes no album or best | A replay makes only its own game's launches and clearings, and is never handed in. A game is entered in an album or the bests only once it has been handed in | That **Watch** starts a replay, and that a link starts only an unplayed game |
-| An album loses no game, except its fifth to a better one | An album has at most five games, highest first, with none twice. A game goes after those that scored as much, and is refused just when it's already there or doesn't beat the fifth. Entering one displaces at most the fifth, and only for a higher score. A saved game is erased only once it has been displaced and a new one has been saved. Of the saved games that can be read, a house's album leaves one out only if it has five that scored as much | That ties keep their order through a reload, that each game is saved and erased under its own key, and that two tabs keep each other's games |
+| Each pin scores or penalizes exactly once, when it falls | A game starts with every pin standing. The score is always the value of the pins that are down, less 50 for each visit that woke the chinchilla. No pin stands up again or changes its value | |
+| A standing pin falls when it's hit | It falls when the top rolls into it or another pin crashes into it, and at no other time. To crash into something, a pin has to be sliding toward it at over 45 mm a second | That no pin stands where a wall could push the top into it |
+| A bump of the basket wakes the chinchilla | She wakes when the top rolls or is pushed into the basket, or a pin crashes into it, and at no other time. The penalty is never taken back | |
+| A wall's kick follows the spin | Every kick goes the way that the spin would roll the top, and the spin never reverses. In a tick in which it topples no pin, an upright top is kicked just if it has newly touched a wall or is pressing into one | That the top can't meet a standing pin and a wall in the same tick. How hard the kick is, and which wall of a corner comes first |
+| The kick is paid for out of the top's energy | The spin loses more energy than the kick adds to a plain bounce. The top's whole energy falls with every kick and every tick | |
+| The top wobbles more widely as it tires | Every tick takes some spin, and the top never straightens up | That its path and its trail swing ever wider, on a floor with no walls |
+| The turn ends when the rim touches the floor | A visit ends just when the top leans that far, which takes at most a minute of play. Nothing then slides or scores until the next launch | That the top is drawn at that angle. It's then drawn rolling to rest on the spot |
+| A visit wins or loses points only for what its own top set going | Every pin is still when a top is launched, and a still pin topples nothing and can't wake her | That a lying pin stays still until the top touches it, and that each fall and waking traces back to that top |
+| Clearing keeps the score, and a cleared pin does nothing more | The player can clear only while aiming. That leaves no pin lying, and changes no score, standing pin or earlier visit. A cleared pin still counts as toppled, and never comes back, scores, topples a pin or wakes her | That the next visit goes as it would in a house that never had those pins |
+| A game in which nothing is cleared goes as it did | No pin leaves the house unless the floor is cleared, and neither launching nor spinning clears it | That thirty games end as they did before there was clearing, with the same scores, and the tops and pins in the same places |
+| The player can only watch | Launching does nothing while a top is spinning, after the third, or in a replay. Otherwise it sends a top with the chosen tip and spin. A visit that has ended never changes | That the top sets off with the chosen aim and throw, and that hurrying and the frame rate don't change the result |
+| A finished game counts once, and an unfinished game never | Only a game whose third rim is down is offered to the album and the bests, and it's offered with its own score. Entering a score never lowers a house's best, or changes another house's | That every finished game is entered, and just once, and that nothing else changes a best as it's saved |
+| A kept or sent game's score is what its launches and clearings score | Its score and each visit's points come from playing just its launches and clearings, in order, in its house | That the time taken to aim changes nothing, so that this is also the score by hand. That a link reads back as the same game |
+| Watching, or opening a link, changes no album or best | A replay makes only its own game's launches and clearings, and is never offered to the album or the bests. The page saves only when a game is offered, or the sound is switched | That **Watch** starts a replay, and that a link starts only an unplayed game |
+| An album loses no game, except its fifth to a better one | An album has at most five games, highest first, with none twice. A new game goes after those that scored as much, and is refused only if it's already there or doesn't beat the fifth. It can push out only the fifth. An album that's made from saved games leaves out a readable one only if five others scored as much | That the saved album follows these rules: only the game that was pushed out is erased, and only once the new one is safely saved. That ties keep their order through a reload |
 
-The proof about the page rests on Stet's experimental model of one.
-
-All the rest is only tested: that nothing gets through a wall, that the dots match the path, that further rooms have better pins, that three stars can be earned in each house, that **Try again from** and **Beat it** start the right game, that a link which can't be played is refused, that the top waits behind a dialog, and what the page shows and saves. The tests play the sounds, but nobody has listened to them.
+All the rest is only tested: that nothing gets through a wall, that further rooms have better pins, that three stars can be earned in each house, that **Try again from** and **Beat it** start the right game, that a link which can't be played is refused, and that the top waits behind a dialog. The tests play the sounds, but nobody has listened to them.
 
 ## What the brief left open
 

@@ -11,6 +11,14 @@ It's written in Stet, whose pages are experimental. It has only been tried in Ch
     stet test           # runs the tests, some of them in Chromium
     stet release        # writes the site to site/dist, which works in any folder
 
+## What the player sees and presses
+
+These must always hold:
+
+- The picture shows the game as it stands, and a click on the floor aims at the place that's drawn there.
+
+If the browser resets its graphics, the whole picture comes back by itself, with every trail. The game goes on meanwhile.
+
 ## Clearing away
 
 These must always hold:

@@ -7,7 +7,7 @@ import ../rules/houses { House }
 import ../rules/vector { Vector, at }
 import ./camera { picture_height, picture_width, project, sharpness }
 import ./floor { paint_floors, paint_room_names }
-import ./pen { Pen, box, line, new_layer, on_floor, show_layer, trace_line }
+import ./pen { Pen, box, line, new_layer, on_floor, show_layer, trace_line, was_wiped }
 
 const trail_width = 4.5
 const earlier_trail_width = 3.0
@@ -40,7 +40,10 @@ pub fn Ground.new(game: Game, game_number: Int) -> Ground {
 
 // Adds whatever has happened since the last call.
 pub fn Ground.catch_up(edit self, game: Game, game_number: Int) {
-  if game.house != @house { self = Ground(game, game_number) }
+  if game.house != @house or was_wiped(@clean) or was_wiped(@dusty) {
+    self = Ground(game, game_number)
+  }
+
   if game.visits.size != @visits or game_number != @game_number { @settle_dust(game) }
   @game_number = game_number
 

@@ -22,6 +22,13 @@ pub fn pen_for(canvas: HTMLCanvasElement) -> Pen? {
   pen
 }
 
+// A browser that resets its graphics takes each canvas away for a while, and then gives it back
+// blank, with none of the settings that `pen_for` made. Some browsers can't say that one is away.
+pub fn was_wiped(pen: Pen) -> Bool {
+  is_away = pen.is_context_lost() catch _ { false }
+  not is_away and pen.get_transform().is_identity
+}
+
 // A picture that isn't on the page, for things that needn't be painted at every frame.
 pub fn new_layer() -> Pen {
   pen_for(document.create_element("canvas")) else panic("a new canvas has a 2D context")

@@ -3,7 +3,7 @@ import browser
 import ../paint/camera { floor_under, picture_width }
 import ../paint/effect { paint_effect }
 import ../paint/ground { Ground }
-import ../paint/pen { pen_for }
+import ../paint/pen { pen_for, was_wiped }
 import ../paint/scene { paint_scene }
 import ../play
 import ../rules/vector { at }
@@ -13,10 +13,11 @@ import ../words
 const longest_frame_ms = 250.0
 
 fn animate(canvas: HTMLCanvasElement) {
-  pen = pen_for(canvas) else return
+  var pen = pen_for(canvas) else return
   var ground = Ground(play.game, play.game_number)
   var last_frame = await Window.next_frame()
   loop {
+    if was_wiped(pen) { pen = pen_for(canvas) else return }
     ground.catch_up(play.game, play.game_number)
     paint_scene(pen, ground.dusty, play.game, play.launch, play.path)
     for effect in play.effects {

@@ -1,8 +1,9 @@
-import test_tabs { becomes_true, css, wait }
+import test_tabs { BrowserTab, becomes_true, css, open_tab, wait }
 import ./helpers {
-  controls, figures, in_entry, on_screen, open_game, pay_visit, sample_game, save_games, text_of,
+  controls, figures, friends_code, in_entry, on_screen, open_game, pay_visit, sample_game,
+  save_games, text_of,
 }
-import ./rules/vector { at }
+import ./rules/vector { Vector, at }
 
 with test_tabs
 
@@ -49,4 +50,127 @@ test "a double click that closes a dialog leaves the game alone, and the floor s
   tab.point_at(css("canvas"), far.x, far.y)
   tab.double_click(css("canvas"))
   expect text_of(tab, ".reading") == "45° left | 8 of 10"
+}
+
+// The buttons that lead from a game under way to each thing that can be pressed and then goes, or
+// is covered. The last is the one to try.
+const ways: List<List<Text>> = [
+  ["Album", "Watch"],
+  ["Album", "Copy link"],
+  ["Album", "Try again from visit 1"],
+  ["Album", "Try again from visit 3"],
+  ["Album", "Back to the house"],
+  ["How to play", "Back to the house"],
+  ["Start again", "Keep playing"],
+  ["Start again", "Give up"],
+  ["Album", "Watch", "Give up", "Stop"],
+  ["Album"],
+  ["Start again"],
+]
+
+type Gesture = click | double_click | double_tap
+
+// A step needs an element, so this finds the one that's in reach, and where the place is in that.
+fn locate(tab: BrowserTab, place: Vector) -> (Text, Vector) {
+  target = css(if tab.count(css("dialog")) > 0 { "dialog" } else { "main" })
+  box = tab.bounding_box(target)
+  (target, place - at(box.x, box.y))
+}
+
+fn perform(tab: BrowserTab, gesture: Gesture, place: Vector) {
+  if gesture == :double_tap {
+    for slip in [0.0, 6.0] {
+      (target, point) = locate(tab, place)
+      tab.finger_down(target, point.x + slip, point.y)
+      tab.finger_up()
+      wait(250ms)
+    }
+
+    return
+  }
+
+  (target, point) = locate(tab, place)
+  tab.point_at(target, point.x, point.y)
+  if gesture == :double_click {
+    tab.double_click(target)
+  } else {
+    tab.pointer_down()
+    tab.pointer_up()
+  }
+
+  wait(500ms)
+}
+
+// What shows after a gesture that's made where `get_ready` says, in a browser of its own.
+fn outcome(gesture: Gesture, get_ready: fn(BrowserTab) -> Vector) -> Text {
+  tab = open_tab("/", browser: gesture.name)
+  tab.set_frame_rate(1)
+  save_games(tab, [sample_game])
+  place = get_ready(tab)
+
+  // Any sooner, and it could be the second half of a double click on the way there.
+  wait(750ms)
+  perform(tab, gesture, place)
+
+  // This leaves out a tooltip, which only a mouse that's at rest calls up.
+  shown = text_of(tab, ".panel, [aria-pressed=true], dialog")
+  tab.close()
+  shown
+}
+
+fn expect_as_one_click(gesture: Gesture, get_ready: fn(BrowserTab) -> Vector) {
+  expect outcome(gesture, get_ready) == outcome(:click, get_ready)
+}
+
+fn place_on(tab: BrowserTab, button: Str) -> Vector {
+  tab.hover(button)
+  box = tab.bounding_box(button)
+  at(box.x + box.width / 2.0, box.y + box.height / 2.0)
+}
+
+test "wherever a dialog's button is, pressing it twice does what one click does" {
+  set_time_limit(120s)
+  way = ways[each(0..ways.size)]
+  (gesture, width, height) = each((Gesture.double_click, 1280, 800), (Gesture.double_tap, 375, 667))
+  expect_as_one_click(gesture, tab => {
+    tab.resize(width, height)
+    for button in ["Album", "Try again from visit 2"] + way[..way.size - 1] { tab.click(button) }
+    place_on(tab, way[way.size - 1])
+  })
+}
+
+test "pressing twice beside a dialog does nothing to the floor or a control behind it" {
+  set_time_limit(120s)
+  behind = each(css("canvas"), "Launch", "Throw")
+  expect_as_one_click(each(Gesture.double_click, Gesture.double_tap), tab => {
+    tab.resize(1900, 800)
+    box = tab.bounding_box(behind)
+    tab.click("Album")
+    place = at(box.x + 10.0, box.y + box.height / 2.0)
+    album = tab.bounding_box(css("dialog"))
+    expect place.x < album.x or place.x > album.x + album.width
+    place
+  })
+}
+
+test "pressing twice on the ending or a friend's game doesn't reach the controls that follow" {
+  set_time_limit(120s)
+  button = each("Try again from visit 3", "Play again", "Watch", "Beat it")
+  expect_as_one_click(:double_click, tab => {
+    if button == "Beat it" {
+      tab.visit("/#{friends_code}")
+    } else {
+      for step in ["Album", "Try again from visit 3", "Hurry", "Launch"] { tab.click(step) }
+      expect becomes_true(60s, () => tab.is_visible("Play again"))
+    }
+
+    place_on(tab, button)
+  })
+}
+
+test "a double click on a button that stays in reach presses it twice" {
+  tab = open_game()
+  tab.double_click("Turn the sound off")
+  tab.double_click("Hurry")
+  expect tab.is_visible("Turn the sound off") and tab.attribute("Hurry", "aria-pressed") == "false"
 }

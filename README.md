@@ -16,8 +16,11 @@ It's written in Stet, whose pages are experimental. It has only been tried in Ch
 These must always hold:
 
 - The picture shows the game as it stands, and a click on the floor aims at the place that's drawn there.
+- Closing whatever covers the house does nothing but what the chosen button says.
 
 If the browser resets its graphics, the whole picture comes back by itself, with every trail. The game goes on meanwhile.
+
+A double click or a double tap counts as one click if it's on a dialog's button, beside a dialog, or on a button that then goes, such as **Play again**. The browser decides what's a double click. A double tap is two taps within 0.7 seconds and 40 pixels.
 
 ## Clearing away
 

@@ -3,6 +3,7 @@ import site
 import widgets/dialog
 import widgets/tooltips
 import ./albums
+import ./double_clicks
 import ./keys
 import ./links { BrowserCopier, Copier }
 import ./play
@@ -39,7 +40,7 @@ claim never uses albums.keep except [play.keep_score]
 claim never uses Storage.set except [play.keep_score, sound.toggle_mute]
 
 view Page() {
-  <main class="dark" on.keydown={keys.press(event)}>
+  <main class="dark" on.mount={double_clicks.drop_strays()} on.keydown={keys.press(event)}>
     <header>
       <h1>"The Top Goes Visiting"</h1>
       <AlbumButton/>

@@ -34,6 +34,14 @@ pub view Board() {
   // The pointer that's aiming. A second finger is ignored.
   var pointer: Int? = none
 
+  // A mouse's press waits for its mousedown, which never comes if it's the rest of a double click.
+  var mouse_press: PointerEvent? = none
+
+  fn take_hold(event: PointerEvent) {
+    if event.button == 0 and @pointer is none { @pointer = event.id }
+    aim(event)
+  }
+
   fn aim(event: PointerEvent) {
     if @pointer != event.id { return }
     play.aim_at(floor_under(at(event.x, event.y) * (picture_width / event.width)))
@@ -49,9 +57,10 @@ pub view Board() {
     class.aiming={play.can_aim}
     on.mount={await animate(element)}
     on.pointerdown={
-      if event.button == 0 and @pointer is none { @pointer = event.id }
-      aim(event)
+      @mouse_press = if event.touch or event.pen { none } else { event }
+      if @mouse_press is none { take_hold(event) }
     }
+    on.mousedown={if @mouse_press.take() is some(press) { take_hold(press) }}
     on.pointermove={aim(event)}
     on.pointerup={release(event)}
     on.pointercancel={release(event)}

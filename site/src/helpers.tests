@@ -66,6 +66,9 @@ pub const sample_game = [
   Launch { tip: :needle, spin: :counterclockwise, aim: -40, throw: 8 },
 ]
 
+pub const sample_code =
+  "cottage/cork,24,5,clockwise/bead,28,5,clockwise/needle,-40,8,counterclockwise"
+
 // After the sample game's first launch, this scores 80, since a lying pin wakes the chinchilla. On
 // a cleared floor it scores 130.
 pub const waking_launch = Launch { tip: :cork, spin: :counterclockwise, aim: 60, throw: 8 }

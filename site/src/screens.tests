@@ -1,5 +1,5 @@
 import test_tabs { BrowserTab, css, open_blank_tab }
-import ./helpers { controls, sample_code, text_of }
+import ./helpers { controls, friends_code, sample_code, text_of }
 
 with test_tabs
 
@@ -40,4 +40,49 @@ test "on a small phone, the house is in view with the buttons that a game or a l
   expect_in_view(tab, width, height, [css(".invitation .total"), "Watch", "Beat it"])
   tab.click("Watch")
   expect_in_view(tab, width, height, ["Stop"])
+}
+
+// The narrowest and widest screens of each layout, and some between.
+const sideways_widths = [568, 640, 700, 701, 844]
+
+// Nothing may be made smaller to fit. These are the widths of the house and of its row of buttons.
+fn least_widths(width: F64, height: F64) -> (F64, F64) {
+  if width <= 700.0 {
+    (0.7 * height * 840.0 / 664.0, width - 24.0)
+  } else {
+    (min(width - 400.0, (height - 24.0) * 840.0 / 664.0), 344.0)
+  }
+}
+
+test "every sideways screen from 568 by 260 shows the house and its buttons, at their full size" {
+  set_time_limit(120s)
+  width = sideways_widths[each(0..sideways_widths.size)]
+  tab = open_on_touch_screen(width, 260)
+
+  // The townhouse has the longest name, and a challenge or a replay adds a banner.
+  tab.visit("/#{friends_code}")
+  way_in = each("", "Watch", "Beat it")
+  if way_in != "" { tab.click(way_in) }
+  buttons = tab.texts(css(".go button, .answers button"))
+  expect buttons.size == match way_in {
+    "" => 2
+    "Watch" => 4
+    else => 3
+  }
+
+  score = [css(".invitation .total")].filter(_ => way_in == "")
+  for step in 260..=width by 20 {
+    // A layout changes just past a round number.
+    for height in [step, step + 1].filter(height => height < width) {
+      tab.resize(width, height)
+      expect_in_view(tab, width, height, buttons + score)
+
+      (house_width, row_width) = least_widths(F64(width), F64(height))
+      boxes = buttons.map(button => tab.bounding_box(button))
+      last = boxes[boxes.size - 1]
+      expect tab.bounding_box(css("canvas")).width > house_width - 0.1
+      expect last.x + last.width - boxes[0].x > row_width - 0.1
+      expect boxes.all(box => box.height > 43.9)
+    }
+  }
 }

@@ -49,9 +49,15 @@ button:not(.ghost)[aria-pressed="true"] { box-shadow: inset 0 0 0 2px var(--bras
 dialog:has(.help, .album) { width: min(38rem, 100vw - 2rem) }
 
 @media (max-width: 700px), (orientation: portrait) {
-  main { grid-template: "header" auto "board" auto "panel" 1fr / minmax(0, 1fr); gap: 0.25rem }
+  main {
+    --board-width: calc(70dvh * 840 / 664);
+
+    grid-template: "header" auto "board" auto "panel" 1fr / minmax(0, 1fr);
+    gap: 0.25rem;
+  }
+
   .board { position: static; height: auto; margin-inline: -0.75rem }
-  .board canvas { max-width: calc(70dvh * 840 / 664); margin-inline: auto }
+  .board canvas { max-width: var(--board-width); margin-inline: auto }
 }
 
 /* On a narrow screen or a low one, Launch and the score come first, to be in view with the house. */
@@ -60,4 +66,28 @@ dialog:has(.help, .album) { width: min(38rem, 100vw - 2rem) }
   .panel :is(.go, .ending, .invitation) { order: -3 }
   .panel .scoreboard { order: -2 }
   .panel fieldset { order: -1 }
+}
+
+/* On a narrow screen that's held sideways, a friend's score has room for only one line. */
+@media (max-width: 700px) and (orientation: landscape) and (height > 480px) {
+  main { padding-top: 0.25rem }
+  .panel .invitation { padding-top: 0 }
+  .panel .headline { display: flex; align-items: baseline; justify-content: space-evenly }
+}
+
+/* Any lower, and just the buttons fit under the house. The header and that score go beside it. */
+@media (max-width: 700px) and (orientation: landscape) and (height <= 480px) {
+  main {
+    grid-template: "board header" 1fr "board headline" auto / var(--board-width) minmax(0, 1fr);
+    gap: 0.75rem;
+    align-content: start;
+  }
+
+  main > header { flex-wrap: wrap; align-self: center; justify-content: center }
+  h1 { flex-basis: 100%; text-align: center }
+  .board { margin-inline: 0 }
+  .panel, .panel .invitation { display: contents }
+  .panel > *, .launcher > * { grid-column: 1 / -1 }
+  .panel .answers { grid-column: 1 / -1; order: -3 }
+  .panel .headline { grid-area: headline; gap: 0 }
 }

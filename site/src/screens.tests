@@ -38,6 +38,7 @@ test "on a small phone, the house is in view with the buttons that a game or a l
   tab.visit("/#{sample_code}")
   expect text_of(tab, ".invitation .total") == "110"
   expect_in_view(tab, width, height, [css(".invitation .total"), "Watch", "Beat it"])
+  expect tab.bounding_box(css(".invitation .total")).y < tab.bounding_box("Watch").y
   tab.click("Watch")
   expect_in_view(tab, width, height, ["Stop"])
 }

@@ -10,11 +10,13 @@ pub view Invitation(sent: Entry) {
   live house = sent.itinerary.house
 
   <section class="invitation">
-    <h2>"A friend's game in the {@house.title.lower_ascii()}"</h2>
-    <p>
-      "It scored "<strong class="total">{words.number(sent.score)}</strong>" "
-      <Stars count={stars_for(@house, sent.score)}/>
-    </p>
+    <div class="headline">
+      <h2>"A friend's game in the {@house.title.lower_ascii()}"</h2>
+      <p>
+        "It scored "<strong class="total">{words.number(sent.score)}</strong>" "
+        <Stars count={stars_for(@house, sent.score)}/>
+      </p>
+    </div>
     <div class="answers">
       <button on.click={play.start(:replay(sent.itinerary))}>
         <Icon name={icons.play}/>"Watch"

@@ -1,8 +1,11 @@
+import random { Rng }
 import test_tabs { BrowserTab, TestColor, wait }
-import ../helpers { color_at, open_game, pay_visit, played, sample_game, text_of }
+import ../helpers { color_at, house_button, open_game, pay_visit, played, sample_game, text_of }
 import ../rules/house { doorstep }
+import ../rules/houses { House }
+import ../rules/itinerary { Itinerary }
 import ../rules/launch { Launch }
-import ../rules/top { Tip }
+import ../rules/top { Spin, Tip }
 
 with test_tabs
 
@@ -70,4 +73,41 @@ test "before the sample game's third visit, the waiting top and all eight lying 
   for tip in Tip.all { expect_whole_waiting_top(tab, tip) }
   lying = played(:cottage, sample_game[..2]).rack.pins.filter(pin => pin.is_lying())
   expect lying.map(pin => points_showing(tab, pin)) == [pin_points.size; 8]
+}
+
+fn any_launch(edit rng: Rng) -> Launch {
+  Launch {
+    tip: Tip.all[rng.below(3)],
+    spin: Spin.all[rng.below(2)],
+    aim: rng.below(171) - 85,
+    throw: rng.below(10) + 1,
+  }
+}
+
+test "in any game, the waiting top shows, and a lying pin does unless it's by that or another" {
+  set_time_limit(120s)
+  house = House.all[each(0..3)]
+  var rng = random.new(Int(house)), pins_seen = 0
+  tab = open_game()
+  tab.click(house_button(house.title))
+  for round in 0..12 {
+    launches = [any_launch(edit rng), any_launch(edit rng), Launch {}]
+    key = "album/{Itinerary { house, launches }.code()}"
+    tab.store(:local, key, "0")
+    for button in ["Album", "Try again from visit 3"] { tab.click(button) }
+    if round > 0 { tab.click("Give up") }
+    tab.store(:local, key, none)
+    wait(500ms)
+
+    expect_whole_waiting_top(tab, Tip.all[(Int(launches[1].tip) + 1) % 3])
+    pins = played(house, launches[..2]).rack.pins
+    for pin in pins.filter(pin => pin.is_lying()) {
+      others = pins.filter(other => other != pin).map(other => other.position()) + [doorstep]
+      if others.any(place => place.distance_to(pin.position()) < 55.0) { continue }
+      expect points_showing(tab, pin) == pin_points.size
+      pins_seen += 1
+    }
+  }
+
+  expect pins_seen >= 24
 }

@@ -20,6 +20,8 @@ These must always hold:
 
 If the browser resets its graphics, the whole picture comes back by itself, with every trail. The game goes on meanwhile.
 
+Pins are drawn whole, over any wall, furniture or spent top, and the waiting top is drawn over them all. Each is drawn just where it is, so pins can still overlap each other, and one that lies on the doormat is under the waiting top.
+
 A double click or a double tap counts as one click if it's on a dialog's button, beside a dialog, or on a button that then goes, such as **Play again**. The browser decides what's a double click. A double tap is two taps within 0.7 seconds and 40 pixels.
 
 On any sideways screen of at least 568 by 260, the whole house is in view without scrolling, together with **Launch**, **Hurry**, **Clear away** and a replay's **Stop**, or with a friend's score, **Watch** and **Beat it**. On the smallest, the title and that score go beside the house, so that neither it nor those buttons have to shrink.

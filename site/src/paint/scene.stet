@@ -4,7 +4,6 @@ import ../rules/game { Game }
 import ../rules/house { Furniture, Wall }
 import ../rules/launch { Launch }
 import ../rules/motion { tick_seconds }
-import ../rules/pins { Pin }
 import ../rules/vector { Vector }
 import ./camera { picture_height, picture_width }
 import ./chinchilla { Mood, paint_chinchilla }
@@ -20,7 +19,6 @@ type Thing =
   | wall(Wall)
   | doorpost(Vector)
   | furniture(Furniture)
-  | pin(Pin)
   | chinchilla(Vector)
   | top(Pose)
 
@@ -34,19 +32,22 @@ pub fn paint_scene(pen: Pen, ground: Pen, game: Game, launch: Launch, path: [Vec
   }
 
   seconds = F64(game.clock) * tick_seconds
-  for thing in things_in(game, launch).sorted_by(thing => thing.depth()) {
+  for thing in things_in(game).sorted_by(thing => thing.depth()) {
     match thing {
       :wall(wall) => paint_wall(pen, game.plan, wall)
       :doorpost(position) => paint_doorpost(pen, position)
       :furniture(piece) => paint_furniture(pen, piece)
-      :pin(pin) => paint_pin(pen, pin, game.clock)
       :chinchilla(basket) => paint_chinchilla(pen, basket, mood_in(game), seconds)
       :top(pose) => paint_top(pen, pose)
     }
   }
+
+  // The player aims by these, so they go over anything else, even if that's in front of them.
+  for pin in game.rack.pins.sorted_by(pin => pin.position().y) { paint_pin(pen, pin, game.clock) }
+  if game.phase() == :aiming { paint_top(pen, Pose.ready(launch, game.clock)) }
 }
 
-fn things_in(game: Game, launch: Launch) -> List<Thing> {
+fn things_in(game: Game) -> List<Thing> {
   var things = List<Thing>()
   for wall in game.plan.walls() {
     things.push(:wall(wall))
@@ -56,10 +57,8 @@ fn things_in(game: Game, launch: Launch) -> List<Thing> {
   }
 
   for piece in game.plan.furniture { things.push(:furniture(piece)) }
-  for pin in game.rack.pins { things.push(:pin(pin)) }
   things.push(:chinchilla(game.plan.basket))
   if game.visits.last() is some(visit) { things.push(:top(Pose.during(visit, game.clock))) }
-  if game.phase() == :aiming { things.push(:top(Pose.ready(launch, game.clock))) }
   things
 }
 
@@ -78,7 +77,6 @@ fn Thing.depth(self) -> F64 {
     :wall(wall) => wall.from.y + (if wall.from.y == wall.to.y { 0.0 } else { 0.1 })
     :doorpost(position) => position.y + 0.2
     :furniture(piece) => piece.position.y
-    :pin(pin) => pin.position().y
     :chinchilla(basket) => basket.y
     :top(pose) => pose.center.y
   }

@@ -57,8 +57,9 @@ pub fn paint_pin(pen: Pen, pin: Pin, clock: Int) {
   moved_to(pen, project(foot, height: 6.0 * progress), () => {
     pen.rotate(axis.angle() + pi / 2.0)
     pen.scale(1, max(axis.length() / pin_length, 0.5))
-    pen.global_alpha = 1.0 - 0.25 * progress
-    paint_skittle(pen, pin.spot)
+
+    // A lying pin may overlap a wall that's as pale as itself, so it has a bolder outline.
+    paint_skittle(pen, pin.spot, 0.9 + 0.9 * progress)
   })
 }
 
@@ -69,7 +70,7 @@ fn lying_direction(heading: F64) -> Vector {
 }
 
 // Its foot is at the origin, and it points up the screen.
-fn paint_skittle(pen: Pen, spot: Spot) {
+fn paint_skittle(pen: Pen, spot: Spot, outline_width: F64) {
   colors = colors_for(spot.value)
   shine = pen.create_linear_gradient(-9, 0, 9, 0)
   shine.add_color_stop(0.25, colors.light)
@@ -84,7 +85,7 @@ fn paint_skittle(pen: Pen, spot: Spot) {
   pen.fill_style = shine
   pen.fill()
   pen.stroke_style = "rgb(35 18 5 / 0.7)"
-  pen.line_width = 0.9
+  pen.line_width = outline_width
   pen.stroke()
 
   box(pen, colors.band, -3.2, -27.5, 6.4, 2.2)

@@ -95,6 +95,9 @@ class Tab:
             assert time.monotonic() < deadline, f"{script} is still {found!r}, and not {wanted!r}"
             time.sleep(0.1)
 
+    def wait_for_stillness(self):
+        self.run("Promise.allSettled(document.getAnimations().map(motion => motion.finished))")
+
     def open(self, link=""):
         self.send("Page.navigate", url=f"http://127.0.0.1:{self.server.server_port}/{link}")
         self.wait_for("document.querySelector('canvas') != null")
@@ -104,7 +107,7 @@ class Tab:
 
     def click(self, label):
         self.wait_for(f"{control(label)} != null")
-        self.run("Promise.allSettled(document.getAnimations().map(motion => motion.finished))")
+        self.wait_for_stillness()
         box = self.run(f"{control(label)}.getBoundingClientRect().toJSON()")
         self.click_at(box["x"] + box["width"] / 2, box["y"] + box["height"] / 2)
 

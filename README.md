@@ -26,6 +26,8 @@ A double click or a double tap counts as one click if it's on a dialog's button,
 
 On any sideways screen of at least 568 by 260, the whole house is in view without scrolling, together with **Launch**, **Hurry**, **Clear away** and a replay's **Stop**, or with a friend's score, **Watch** and **Beat it**. On the smallest, the title and that score go beside the house, so that neither it nor those buttons have to shrink.
 
+An earned star is solid and an unearned one is hollow, so they differ in a high-contrast theme too.
+
 ## Clearing away
 
 These must always hold:

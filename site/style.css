@@ -46,6 +46,11 @@ button:not(.primary, .danger, .ghost):enabled:hover { background: rgb(255 255 25
 button:not(.ghost)[aria-pressed="true"] { box-shadow: inset 0 0 0 2px var(--brass); color: #ffe9b0 }
 .panel button.primary { height: 2.75rem; font: 700 1.2rem var(--font-heading) }
 
+/* A high-contrast theme leaves a pressed button its own colors, and may put white behind them. */
+@media (forced-colors: active) {
+  button:not(.ghost)[aria-pressed="true"] { color: CanvasText }
+}
+
 dialog:has(.help, .album) { width: min(38rem, 100vw - 2rem) }
 
 @media (max-width: 700px), (orientation: portrait) {

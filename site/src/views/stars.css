@@ -1,2 +1,4 @@
-.stars { color: rgb(255 255 255 / 0.22) }
-.earned { color: var(--brass) }
+@media (forced-colors: none) {
+  .stars { color: var(--muted-foreground) }
+  .earned { color: var(--brass) }
+}

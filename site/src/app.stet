@@ -75,7 +75,7 @@ view RestartButton() {
     disabled={play.game.visits.is_empty()}
     on.click={play.start_game(play.game.house)}
   >
-    <Icon name={icons.brush_cleaning}/>
+    <Icon name={icons.refresh_ccw}/>
   </button>
 }
 

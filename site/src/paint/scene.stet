@@ -15,12 +15,7 @@ import ./spinner { Pose, paint_top }
 import ./walls { paint_doorpost, paint_wall }
 
 // Something that stands on the floor, and so can hide what's behind it.
-type Thing =
-  | wall(Wall)
-  | doorpost(Vector)
-  | furniture(Furniture)
-  | chinchilla(Vector)
-  | top(Pose)
+type Thing = wall(Wall) | doorpost(Vector) | furniture(Furniture) | chinchilla(Vector) | top(Pose)
 
 pub fn paint_scene(pen: Pen, ground: Pen, game: Game, launch: Launch, path: [Vector]) {
   pen.clear_rect(0, 0, picture_width, picture_height)

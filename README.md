@@ -9,6 +9,7 @@ It's written in Stet, whose pages are experimental. It has only been tried in Ch
     stet run --watch    # serves it at http://127.0.0.1:8080, and needs Node 22.15 or later
     stet prove          # proves the claims
     stet test           # runs the tests, some of them in Chromium
+    stet test --scripts # also resets Chromium's graphics and changes its theme, and needs Python 3.10
     stet release        # writes the site to site/dist, which works in any folder
 
 ## What the player sees and presses
@@ -96,7 +97,7 @@ It isn't proved that the game never stops with an error or hangs. The proofs abo
 | Watching, or opening a link, changes no album or best | A replay makes only its own game's launches and clearings, and is never offered to the album or the bests. The page saves only when a game is offered, or the sound is switched | That **Watch** starts a replay, and that a link starts only an unplayed game |
 | An album loses no game, except its fifth to a better one | An album has at most five games, highest first, with none twice. A new game goes after those that scored as much, and is refused only if it's already there or doesn't beat the fifth. It can push out only the fifth. An album that's made from saved games leaves out a readable one only if five others scored as much | That the saved album follows these rules: only the game that was pushed out is erased, and only once the new one is safely saved. That ties keep their order through a reload |
 
-All the rest is only tested: that nothing gets through a wall, that further rooms have better pins, that three stars can be earned in each house, that **Try again from** and **Beat it** start the right game, that a link which can't be played is refused, and that the top waits behind a dialog. The tests play the sounds, but nobody has listened to them.
+All the rest is only tested: that nothing gets through a wall, that further rooms have better pins, that three stars can be earned in each house, that **Try again from** and **Beat it** start the right game, that a link which can't be played is refused, that the top waits behind a dialog, and everything under "What the player sees and presses". Touch screens and high-contrast themes are only emulated. The tests play the sounds, but nobody has listened to them.
 
 ## What the brief left open
 
@@ -113,11 +114,11 @@ All the rest is only tested: that nothing gets through a wall, that further room
 
 ## The code
 
-It's all in site/src.
+It's all in site/src, apart from the scripts in test/, which do to a browser what a page test can't.
 
 - rules/ is the game, with no vars or views. Start with top.stet, and then visit.stet, game.stet and album.stet.
 - paint/ draws on the canvas, and views/ has the markup.
-- play.stet holds the game in play, and albums.stet saves the finished ones. links.stet, keys.stet, sound.stet and words.stet do what their names say.
+- play.stet holds the game in play, and albums.stet saves the finished ones. links.stet, keys.stet, double_clicks.stet, sound.stet and words.stet do what their names say.
 
 Several tests replay known launches, so a change to the physics or a house will change the figures that they expect.
 

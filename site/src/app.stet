@@ -3,7 +3,7 @@ import site
 import widgets/dialog
 import widgets/tooltips
 import ./albums
-import ./double_clicks
+import ./double_clicks { BrowserEventClock, EventClock }
 import ./keys
 import ./links { BrowserCopier, Copier }
 import ./play
@@ -21,6 +21,7 @@ import ./views/scoreboard { Scoreboard }
 import ./views/street { Street }
 
 with Copier = BrowserCopier {}
+with EventClock = BrowserEventClock {}
 
 // The page, and so a link to it, works in any folder of a site.
 const config = site.Config { base: "./" }

@@ -8,6 +8,18 @@ import ./rules/vector { Vector, at }
 const double_tap_ms = 700.0
 const double_tap_reach = 40.0
 
+// When an event happened, in milliseconds. The browser stamps it with the real time even in a test,
+// where that depends on how busy the machine is. So this is a port, which a test can answer itself.
+pub port EventClock {
+  time_of(stamp: F64) -> F64
+}
+
+pub data BrowserEventClock {}
+
+pub BrowserEventClock is EventClock {
+  fn time_of(self, stamp: F64) -> F64 { stamp }
+}
+
 data Click { target: Element, place: Vector, time: F64 }
 
 var last_click: Click? = none
@@ -26,7 +38,7 @@ pub fn drop_strays() {
 fn is_second_tap(event: browser.PointerEvent) -> Bool {
   last = @last_click else return false
   event.pointer_type != "mouse"
-    and event.time_stamp - last.time < double_tap_ms
+    and EventClock.time_of(event.time_stamp) - last.time < double_tap_ms
     and last.place.distance_to(at(event.client_x, event.client_y)) < double_tap_reach
 }
 
@@ -45,7 +57,7 @@ fn notice_click(event: MouseEvent) {
   @last_click = event.target_element.map(target => Click {
     target: target.closest("button") else target,
     place: at(event.client_x, event.client_y),
-    time: event.time_stamp,
+    time: EventClock.time_of(event.time_stamp),
   })
 }
 

@@ -1,11 +1,18 @@
 import test_tabs { BrowserTab, becomes_true, css, open_tab, wait }
 import ./helpers {
-  controls, figures, friends_code, in_entry, on_screen, open_game, pay_visit, sample_game,
-  save_games, text_of,
+  controls, figures, friends_code, in_entry, on_screen, open_game, open_on_touch_screen, pay_visit,
+  sample_game, save_games, text_of,
 }
 import ./rules/vector { Vector, at }
 
-with test_tabs
+// Only `wait` moves this clock, so two taps are just as far apart as a test says.
+type SteadyClock {}
+
+SteadyClock is EventClock {
+  fn time_of(self, _stamp: F64) -> F64 { F64(Clock.now().ms()) }
+}
+
+with test_tabs, EventClock = SteadyClock {}
 
 test "a double click on Try again from brings back the launch that was made" {
   set_time_limit(120s)
@@ -77,12 +84,16 @@ fn locate(tab: BrowserTab, place: Vector) -> (Text, Vector) {
   (target, place - at(box.x, box.y))
 }
 
+fn tap(tab: BrowserTab, place: Vector) {
+  (target, point) = locate(tab, place)
+  tab.finger_down(target, point.x, point.y)
+  tab.finger_up()
+}
+
 fn perform(tab: BrowserTab, gesture: Gesture, place: Vector) {
   if gesture == :double_tap {
     for slip in [0.0, 6.0] {
-      (target, point) = locate(tab, place)
-      tab.finger_down(target, point.x + slip, point.y)
-      tab.finger_up()
+      tap(tab, place + at(slip, 0.0))
       wait(250ms)
     }
 
@@ -151,6 +162,21 @@ test "pressing twice beside a dialog does nothing to the floor or a control behi
     expect place.x < album.x or place.x > album.x + album.width
     place
   })
+}
+
+test "a tap beside the album closes it, and the next aims only if it comes 0.7 seconds later" {
+  set_time_limit(120s)
+  (pause, aims) = each((699ms, false), (700ms, true), (1s, true))
+  tab = open_on_touch_screen(1900, 800)
+  house = tab.bounding_box(css("canvas"))
+  place = at(house.x + 10.0, house.y + house.height / 2.0)
+  tab.click("Album")
+  tap(tab, place)
+  expect tab.count(css("dialog")) == 0 and text_of(tab, ".reading") == "28° right | 5 of 10"
+  wait(pause)
+  tap(tab, place)
+  expect text_of(tab, ".reading")
+    == if aims { "53° left | 10 of 10" } else { "28° right | 5 of 10" }
 }
 
 test "pressing twice on the ending or a friend's game doesn't reach the controls that follow" {

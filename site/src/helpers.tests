@@ -1,4 +1,4 @@
-import test_tabs { BrowserTab, TestColor, becomes_true, css, open_tab, role, wait }
+import test_tabs { BrowserTab, TestColor, becomes_true, css, open_blank_tab, open_tab, role, wait }
 import ./paint/camera { project }
 import ./rules/game { Game }
 import ./rules/houses { House }
@@ -12,6 +12,15 @@ pub fn open_game(address: Str = "/", browser: Str = "tab") -> BrowserTab {
   tab = open_tab(address, browser: browser)
   tab.set_frame_rate(4)
   wait(500ms)
+  tab
+}
+
+pub fn open_on_touch_screen(width: Int, height: Int) -> BrowserTab {
+  tab = open_blank_tab()
+  tab.add_touch_screen()
+  tab.visit("/")
+  tab.set_frame_rate(1)
+  tab.resize(width, height)
   tab
 }
 

@@ -1,16 +1,7 @@
-import test_tabs { BrowserTab, css, open_blank_tab }
-import ./helpers { controls, friends_code, sample_code, text_of }
+import test_tabs { BrowserTab, css }
+import ./helpers { controls, friends_code, open_on_touch_screen, sample_code, text_of }
 
 with test_tabs
-
-fn open_on_touch_screen(width: Int, height: Int) -> BrowserTab {
-  tab = open_blank_tab()
-  tab.add_touch_screen()
-  tab.visit("/")
-  tab.set_frame_rate(1)
-  tab.resize(width, height)
-  tab
-}
 
 // The house and these are wholly on the screen, and none covers another.
 fn expect_in_view(tab: BrowserTab, width: Int, height: Int, targets: [Text]) {

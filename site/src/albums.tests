@@ -1,10 +1,9 @@
 import test_tabs { BrowserTab, becomes_true, css, role, wait }
 import ./helpers {
-  album_scores, choose, cleared_code, cleared_game, ending_with, house_button, in_entry, open_game,
-  pay_visit, played, sample_game, save_games, text_of,
+  album_scores, choose, house_button, in_entry, open_game, pay_visit, save_games, text_of,
 }
-import ./rules/itinerary { Itinerary }
 import ./rules/launch { Launch }
+import ./rules/samples { cleared_code, cleared_game, ending_with, played, sample_code, sample_game }
 
 with test_tabs
 
@@ -20,8 +19,7 @@ test "a finished game takes a place in its own house's album, and outlasts a rel
   expect text_of(tab, ".placing") == "It takes first place in the album."
 
   // Albums that are already saved are in this form.
-  key = "album/cottage/cork,24,5,clockwise/bead,28,5,clockwise/needle,-40,8,counterclockwise"
-  expect tab.stored(:local, key) == "1"
+  expect tab.stored(:local, "album/{sample_code}") == "1"
 
   tab.reload()
   tab.press("a")
@@ -83,12 +81,11 @@ test "an entry that can't be read is left out, and costs no other entry or best"
   tab = open_game()
   tab.store(:local, "records", `{"best":{"manor":155}}`)
   save_games(tab, [ending_with(Launch { tip: :cork, aim: 30 })])
-  code = Itinerary { house: :cottage, launches: sample_game }.code()
   for (damaged, number) in [
     ("cottage/cork,2", "1"),
     ("nonsense", "9223372036854775807"),
-    (code.replace("24", "86"), "2"),
-    (code.replace("24", "25"), "soon"),
+    (sample_code.replace("24", "86"), "2"),
+    (sample_code.replace("24", "25"), "soon"),
   ] {
     tab.store(:local, "album/{damaged}", number)
   }

@@ -1,8 +1,9 @@
 import test_tabs { BrowserTab, becomes_true, css, wait }
-import ./helpers { brightness_at, choose, color_at, open_game, pay_visit, played, sample_game }
+import ./helpers { brightness_at, choose, color_at, open_game, pay_visit }
 import ./paint/camera { project }
 import ./rules/houses { House }
 import ./rules/launch { Launch }
+import ./rules/samples { played, sample_game }
 import ./rules/vector { at }
 
 with test_tabs

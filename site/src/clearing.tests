@@ -1,10 +1,10 @@
 import test_tabs { BrowserTab, becomes_true, css, wait }
 import ./helpers {
-  brightness_at, choose, controls, figures, house_button, open_game, pay_visit, played, sample_game,
-  text_of, waking_launch,
+  brightness_at, choose, controls, figures, house_button, open_game, pay_visit, text_of,
 }
 import ./paint/camera { project }
 import ./rules/launch { Launch }
+import ./rules/samples { played, sample_game, waking_launch }
 
 with test_tabs
 

@@ -1,8 +1,9 @@
 import test_tabs { BrowserTab, becomes_true, css, open_tab, wait }
 import ./helpers {
-  controls, figures, friends_code, in_entry, on_screen, open_game, open_on_touch_screen, pay_visit,
-  sample_game, save_games, text_of,
+  controls, figures, in_entry, on_screen, open_game, open_on_touch_screen, pay_visit, save_games,
+  text_of,
 }
+import ./rules/samples { friends_code, sample_game }
 import ./rules/vector { Vector, at }
 
 // Only `wait` moves this clock, so two taps are just as far apart as a test says.

@@ -1,7 +1,6 @@
+// What the page tests do to a browser, and read from it. Their games are in rules/samples.tests.
 import test_tabs { BrowserTab, TestColor, becomes_true, css, open_blank_tab, open_tab, role, wait }
 import ./paint/camera { project }
-import ./rules/game { Game }
-import ./rules/houses { House }
 import ./rules/itinerary { Itinerary }
 import ./rules/launch { Launch }
 import ./rules/vector { Vector, at }
@@ -43,17 +42,6 @@ pub fn choose(tab: BrowserTab, launch: Launch) {
   tab.type("Throw", "{launch.throw}")
 }
 
-// The game that the rules give for these launches, with no page involved.
-pub fn played(house: House, launches: [Launch]) -> Game {
-  var game = Game(house)
-  for launch in launches {
-    game.launch(launch)
-    while game.phase() == :spinning { _ = game.step() }
-  }
-
-  game
-}
-
 // Where a point on the floor is in the canvas, in the screen's pixels.
 pub fn on_screen(tab: BrowserTab, point: Vector) -> Vector {
   project(point) * (tab.bounding_box(css("canvas")).width / 840.0)
@@ -66,34 +54,6 @@ pub fn pay_visit(tab: BrowserTab, launch: Launch) {
   tab.click("Launch")
   expect becomes_true(16s, () => tab.has_text(role(:status), "The rim is down."))
 }
-
-// A whole game in the cottage. It leaves three pins standing, worth 10, 50 and 100, out of 370 in
-// all. The three black pins cost 50, and so does one waking, so it scores 110.
-pub const sample_game = [
-  Launch { tip: :cork, aim: 24 },
-  Launch { tip: :bead, aim: 28 },
-  Launch { tip: :needle, spin: :counterclockwise, aim: -40, throw: 8 },
-]
-
-pub const sample_code =
-  "cottage/cork,24,5,clockwise/bead,28,5,clockwise/needle,-40,8,counterclockwise"
-
-// After the sample game's first launch, this scores 80, since a lying pin wakes the chinchilla. On
-// a cleared floor it scores 130.
-pub const waking_launch = Launch { tip: :cork, spin: :counterclockwise, aim: 60, throw: 8 }
-
-// Its visits score 70, 130 and 20. With no clearing they score 70, 80 and 30.
-pub const cleared_game = Itinerary {
-  house: :cottage,
-  launches: [sample_game[0], waking_launch, sample_game[1]],
-  clearings: [false, true, true],
-}
-
-pub const cleared_code =
-  "cottage/cork,24,5,clockwise/cleared,cork,60,8,counterclockwise/cleared,bead,28,5,clockwise"
-
-// The sample game with another last launch.
-pub fn ending_with(last: Launch) -> [Launch; 3] { [sample_game[0], sample_game[1], last] }
 
 pub fn text_of(tab: BrowserTab, selector: Str) -> Text { tab.texts(css(selector)).join(" | ") }
 
@@ -142,7 +102,3 @@ pub fn saved_texts(tab: BrowserTab) -> List<(Text, Text?)> {
 }
 
 pub fn chosen_house(tab: BrowserTab) -> Text { text_of(tab, ".street [aria-pressed=true] .title") }
-
-// A game in the townhouse, whose visits score 40, 30 and 105.
-pub const friends_code =
-  "townhouse/bead,-75,7,counterclockwise/bead,-83,10,clockwise/bead,-52,5,counterclockwise"

@@ -1,9 +1,8 @@
 import test_tabs { BrowserTab, becomes_true, css, role, wait }
-import ./helpers {
-  choose, chosen_house, color_at, house_button, open_game, pay_visit, played, sample_game, text_of,
-}
+import ./helpers { choose, chosen_house, color_at, house_button, open_game, pay_visit, text_of }
 import ./rules/houses { House }
 import ./rules/launch { Launch }
+import ./rules/samples { played, sample_game }
 
 with test_tabs
 

@@ -1,5 +1,6 @@
 import test_tabs { css, role, wait }
-import ./helpers { open_game, sample_game, save_games, text_of }
+import ./helpers { open_game, save_games, text_of }
+import ./rules/samples { sample_game }
 
 with test_tabs
 

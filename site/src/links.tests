@@ -1,9 +1,10 @@
 import test_tabs { css, role, wait }
 import ./helpers {
-  album_scores, chosen_house, cleared_code, figures, friends_code, house_button, open_game,
-  pay_visit, sample_game, save_games, saved_texts, text_of, watch_to_the_end,
+  album_scores, chosen_house, figures, house_button, open_game, pay_visit, save_games, saved_texts,
+  text_of, watch_to_the_end,
 }
 import ./rules/launch { Launch }
+import ./rules/samples { cleared_code, friends_code, sample_code, sample_game }
 
 with test_tabs
 
@@ -98,8 +99,7 @@ test "a link that the browser won't copy is shown" with Copier = RefusingCopier 
   save_games(tab, [sample_game])
   tab.click("Album")
   tab.click("Copy link")
-  expect tab.value(css(".entry input"))
-    .ends_with("/#cottage/cork,24,5,clockwise/bead,28,5,clockwise/needle,-40,8,counterclockwise")
+  expect tab.value(css(".entry input")).ends_with("/#{sample_code}")
 }
 
 test "a link that's opened over a game asks first" {

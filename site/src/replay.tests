@@ -1,8 +1,9 @@
 import test_tabs { becomes_true, css, wait }
 import ./helpers {
-  album_scores, choose, controls, figures, floor_sample, open_game, pay_visit, sample_game,
-  save_games, saved_texts, text_of, watch_to_the_end,
+  album_scores, choose, controls, figures, floor_sample, open_game, pay_visit, save_games,
+  saved_texts, text_of, watch_to_the_end,
 }
+import ./rules/samples { sample_game }
 
 with test_tabs
 

@@ -1,9 +1,10 @@
 import test_tabs { BrowserTab, css, wait }
 import ./helpers {
-  album_scores, choose, cleared_code, cleared_game, controls, ending_with, figures, floor_sample,
-  in_entry, open_game, pay_visit, sample_game, save_games, text_of,
+  album_scores, choose, controls, figures, floor_sample, in_entry, open_game, pay_visit, save_games,
+  text_of,
 }
 import ./rules/launch { Launch }
+import ./rules/samples { cleared_code, cleared_game, sample_game }
 
 with test_tabs
 

@@ -1,6 +1,7 @@
 import test_tabs { becomes_true, css, wait }
-import ./helpers { brightness_at, choose, figures, open_game, pay_visit, sample_game, text_of }
+import ./helpers { brightness_at, choose, figures, open_game, pay_visit, text_of }
 import ./rules/launch { Launch }
+import ./rules/samples { sample_game }
 import ./rules/vector { at }
 
 with test_tabs

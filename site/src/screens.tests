@@ -1,5 +1,6 @@
 import test_tabs { BrowserTab, css }
-import ./helpers { controls, friends_code, open_on_touch_screen, sample_code, text_of }
+import ./helpers { controls, open_on_touch_screen, text_of }
+import ./rules/samples { friends_code, sample_code }
 
 with test_tabs
 

@@ -1,4 +1,4 @@
-import ./helpers { played }
+import ./rules/samples { played }
 
 test "the news says what the last visit did" {
   (launch, sentence) = each(

@@ -11,7 +11,7 @@ import time
 
 PATIENCE_SECONDS = 60
 
-# The same as sample_game in site/src/helpers.tests. Its visits score 70, 5 and 35.
+# The same as sample_game in site/src/rules/samples.tests. Its visits score 70, 5 and 35.
 SAMPLE_GAME = [
     ("Cork", "Clockwise", 24, 5),
     ("Bead", "Clockwise", 28, 5),

@@ -1,10 +1,11 @@
 import random { Rng }
 import test_tabs { BrowserTab, TestColor, wait }
-import ../helpers { color_at, house_button, open_game, pay_visit, played, sample_game, text_of }
+import ../helpers { color_at, house_button, open_game, pay_visit, text_of }
 import ../rules/house { doorstep }
 import ../rules/houses { House }
 import ../rules/itinerary { Itinerary }
 import ../rules/launch { Launch }
+import ../rules/samples { played, sample_game }
 import ../rules/top { Spin, Tip }
 
 with test_tabs

@@ -1,5 +1,5 @@
-import ../helpers { played }
 import ../rules/game { Game }
+import ../rules/samples { played }
 import ../rules/top { Spin }
 
 test "a top is drawn turning the way that it spins, on the doorstep and on its way" {

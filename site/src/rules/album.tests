@@ -1,5 +1,5 @@
-import ../helpers { cleared_game, ending_with, sample_game }
 import ./launch { Launch }
+import ./samples { cleared_game, ending_with, sample_game }
 
 fn entry(launches: [Launch; 3]) -> Entry { Entry(Itinerary { house: :cottage, launches }) }
 

@@ -1,14 +1,9 @@
-import ../helpers { cleared_game, played, sample_game, waking_launch }
 import ./game { Game }
 import ./houses { House }
 import ./launch { Launch }
 import ./pins { Rack }
+import ./samples { cleared_game, play_out, played, sample_game, waking_launch }
 import ./visit { Visit }
-
-fn play_out(edit game: Game, launch: Launch) {
-  game.launch(launch)
-  while game.phase() == :spinning { _ = game.step() }
-}
 
 // How many pins are standing, lying and cleared away.
 fn census(game: Game) -> (Int, Int, Int) {
@@ -67,7 +62,7 @@ test "a clearing can help the next visit, or harm it" {
   for (clears, expected) in [(false, as_left), (true, as_cleared)] {
     var game = played(house, [first])
     if clears { game.clear_away() }
-    play_out(edit game, second)
+    _ = play_out(edit game, second)
     expect (game.visits[1].points(), game.score()) == expected
   }
 }
@@ -88,7 +83,7 @@ test "a visit after a clearing goes as it would in a house that never had those 
     score = game.score()
     game.clear_away()
     expect game.score() == score
-    play_out(edit game, launch)
+    _ = play_out(edit game, launch)
     expect game.visits.last() == model and game.score() == score + model.points()
     expect game.rack.pins.filter(pin => not pin.is_cleared()) == bare.pins
   }

@@ -1,19 +1,13 @@
 import ./house { basket_radius, find_contact }
 import ./pins { lying_radius }
+import ./samples { play_out, played }
 import ./top { Spin, Tip, rim_radius }
-
-fn Game.play_out(edit self, launch: Launch) -> List<Event> {
-  var events = List<Event>()
-  @launch(launch)
-  while @phase() == :spinning { events.append(@step()) }
-  events
-}
 
 test "a game is three visits, and then takes no more" {
   var game = Game(:cottage)
   for _ in 0..3 {
     expect game.phase() == :aiming
-    _ = game.play_out(Launch {})
+    _ = play_out(edit game, Launch {})
   }
 
   expect game.phase() == :finished
@@ -26,7 +20,7 @@ test "the score is the pins on the floor, less 50 for each waking" (
   launches: [Launch; 3],
 ) {
   var game = Game(house), events = List<Event>()
-  for launch in launches { events.append(game.play_out(launch)) }
+  for launch in launches { events.append(play_out(edit game, launch)) }
 
   wakings = events.count(event => event == :chinchilla_woke)
   down = game.rack.pins.filter(pin => pin.is_down())
@@ -88,7 +82,7 @@ test "the top follows the path that was foreseen" (house: House, launches: [Laun
   var game = Game(house)
   for i, launch in launches {
     path = game.foresee(launch, 200)
-    _ = game.play_out(launch)
+    _ = play_out(edit game, launch)
     expect path.size == 101 and game.visits[i].trail[..101] == path
   }
 }
@@ -135,10 +129,9 @@ fn Game.is_any_pin_at(self, indexes: [Int], center: Vector, radius: F64) -> Bool
 // The score after the first of two visits, the pins that the second topples, and the score after
 // it.
 fn two_visits(house: House, first: Launch, second: Launch) -> (Int, List<Int>, Int) {
-  var game = Game(house)
-  _ = game.play_out(first)
+  var game = played(house, [first])
   first_score = game.score()
-  _ = game.play_out(second)
+  _ = play_out(edit game, second)
   (first_score, game.visits[1].fallen, game.score())
 }
 
@@ -175,15 +168,14 @@ fn Game.lying_in(self, room: Str) -> List<Vector> {
 
 test "the pins that lie in the study are still there a second after the next launch" {
   launch = Launch { aim: 28 }
-  var game = Game(:cottage)
-  _ = game.play_out(launch)
+  var game = played(:cottage, [launch])
   places = game.lying_in("Study")
   game.launch(launch)
   for _ in 0..ticks_per_second { _ = game.step() }
   expect places.size >= 2 and game.lying_in("Study") == places
 
   while game.phase() == :spinning { _ = game.step() }
-  _ = game.play_out(launch)
+  _ = play_out(edit game, launch)
   expect game.visits.map(visit => visit.points()) == [70, 25, 0]
 }
 
@@ -195,7 +187,7 @@ test "a game that's played at once goes as it does by hand, however long the pla
   for i, idle_ticks in pauses {
     for _ in 0..idle_ticks { _ = by_hand.step() }
     if itinerary.clearings[i] { by_hand.clear_away() }
-    _ = by_hand.play_out(itinerary.launches[i])
+    _ = play_out(edit by_hand, itinerary.launches[i])
   }
 
   at_once = Game.after(itinerary)
@@ -226,7 +218,7 @@ test "a replay plays its script by itself, takes no other launch or clearing, an
     // A generated script may ask for a clearing where there's nothing to clear.
     clearings[i] = script.clearings[i] and by_hand.rack.has_lying_pins()
     if clearings[i] { by_hand.clear_away() }
-    _ = by_hand.play_out(launch)
+    _ = play_out(edit by_hand, launch)
   }
 
   expect replay.itinerary() == Itinerary { ..script, clearings }
@@ -241,7 +233,7 @@ fn assorted_games(house: House, count: Int) -> List<Game> {
     var game = Game(house)
     for n in 3 * number..3 * number + 3 {
       (tip, spin) = (Tip.all[(n + number) % 3], Spin.all[n / 5 % 2])
-      _ = game.play_out(Launch { tip, spin, aim: n * 47 % 171 - 85, throw: n * 7 % 10 + 1 })
+      _ = play_out(edit game, Launch { tip, spin, aim: n * 47 % 171 - 85, throw: n * 7 % 10 + 1 })
     }
 
     game

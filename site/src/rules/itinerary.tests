@@ -1,7 +1,4 @@
-import ../helpers { cleared_code, cleared_game, sample_game }
-
-// Albums and links hold codes like this one, so it has to go on being read.
-const sample_code = "cottage/cork,24,5,clockwise/bead,28,5,clockwise/needle,-40,8,counterclockwise"
+import ./samples { cleared_code, cleared_game, sample_code, sample_game }
 
 test "a code has the house, and then each launch" {
   itinerary = Itinerary { house: :cottage, launches: sample_game }

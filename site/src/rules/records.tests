@@ -1,5 +1,5 @@
-import ./game { Game }
 import ./launch { Launch }
+import ./samples { played }
 
 test "only a higher score beats a record" {
   var records = Records {}
@@ -36,12 +36,7 @@ test "three stars can be earned in every house" {
     ),
   )
 
-  var game = Game(house)
-  for launch in launches[..]
-      + [Launch { tip: :needle, spin: :counterclockwise, aim: -80, throw: 3 }] {
-    game.launch(launch)
-    while game.phase() == :spinning { _ = game.step() }
-  }
-
+  last = Launch { tip: :needle, spin: :counterclockwise, aim: -80, throw: 3 }
+  game = played(house, launches[..] + [last])
   expect game.phase() == :finished and stars_for(house, game.score()) == 3
 }

@@ -1,5 +1,6 @@
 import test_tabs { BrowserTab, css }
-import ../helpers { open_game, pay_visit, sample_code, sample_game }
+import ../helpers { open_game, pay_visit }
+import ../rules/samples { sample_code, sample_game }
 
 with test_tabs
 

@@ -1,5 +1,5 @@
 import test_tabs { BrowserTab, css, wait }
-import ./helpers { brightness_at, choose, on_screen, open_game }
+import ./helpers { brightness_at, choose, on_screen, open_game, sliders }
 import ./paint/camera { project }
 import ./rules/game { Game }
 import ./rules/launch { Launch }
@@ -12,27 +12,25 @@ fn point_at_floor(tab: BrowserTab, x: F64, y: F64) {
   tab.point_at(css("canvas"), place.x, place.y)
 }
 
-fn readings(tab: BrowserTab) -> List<Text> { tab.texts(css(".reading")) }
-
 test "dragging on the floor aims, until the button is let go" {
   tab = open_game()
   point_at_floor(tab, 300.0, 536.0)
   tab.pointer_down()
-  expect readings(tab) == ["45° left", "4 of 10"]
+  expect sliders(tab) == "45° left | 4 of 10"
   point_at_floor(tab, 400.0, 348.0)
   tab.pointer_up()
   point_at_floor(tab, 700.0, 600.0)
-  expect readings(tab) == ["Straight", "8 of 10"]
+  expect sliders(tab) == "Straight | 8 of 10"
   expect tab.value("Aim") == "0" and tab.value("Throw") == "8"
 }
 
 test "dragging does nothing while a top is spinning" {
   tab = open_game()
-  before = readings(tab)
+  before = sliders(tab)
   tab.click("Launch")
   point_at_floor(tab, 300.0, 536.0)
   tab.pointer_down()
-  expect readings(tab) == before
+  expect sliders(tab) == before
 }
 
 test "a second finger doesn't steal the aim, and an interrupted touch doesn't jam it" {
@@ -40,10 +38,10 @@ test "a second finger doesn't steal the aim, and an interrupted touch doesn't ja
   (left, right) = (on_screen(tab, at(300.0, 536.0)), on_screen(tab, at(500.0, 536.0)))
   tab.finger_down(css("canvas"), left.x, left.y)
   tab.finger_down(css("canvas"), right.x, right.y, finger: 2)
-  expect readings(tab)[0] == "45° left"
+  expect sliders(tab) == "45° left | 4 of 10"
   tab.cancel_touch()
   tab.finger_down(css("canvas"), right.x, right.y)
-  expect readings(tab)[0] == "45° right"
+  expect sliders(tab) == "45° right | 4 of 10"
 }
 
 test "the dots show the path for the chosen launch, and go when it's launched" {

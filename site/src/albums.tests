@@ -1,21 +1,21 @@
-import test_tabs { BrowserTab, becomes_true, css, role, wait }
+import test_tabs { becomes_true, css, role, wait }
 import ./helpers {
-  album_scores, choose, house_button, in_entry, open_game, pay_visit, save_games, text_of,
+  album_scores, choose, choose_house, in_entry, open_game, pay_visit, save_bests, save_games,
+  stars_in, text_of,
 }
+import ./rules/houses { House }
 import ./rules/launch { Launch }
-import ./rules/samples { cleared_code, cleared_game, ending_with, played, sample_code, sample_game }
+import ./rules/samples {
+  cleared_code, cleared_launches, ending_with, game_of, played, sample_code, sample_launches,
+}
 
 with test_tabs
-
-fn album_stars(tab: BrowserTab) -> Text {
-  tab.attribute(css(".entry .stars"), "aria-label") else ""
-}
 
 test "a finished game takes a place in its own house's album, and outlasts a reload" {
   set_time_limit(120s)
   tab = open_game()
   expect album_scores(tab).is_empty()
-  for launch in sample_game { pay_visit(tab, launch) }
+  for launch in sample_launches { pay_visit(tab, launch) }
   expect text_of(tab, ".placing") == "It takes first place in the album."
 
   // Albums that are already saved are in this form.
@@ -23,7 +23,7 @@ test "a finished game takes a place in its own house's album, and outlasts a rel
 
   tab.reload()
   tab.press("a")
-  expect text_of(tab, ".entry .total") == "110" and album_stars(tab) == "1 of 3 stars"
+  expect text_of(tab, ".entry .total") == "110" and stars_in(tab, ".entry") == "★☆☆"
   expect text_of(tab, ".entry dd") == "+70 | +5 | +35"
   expect tab.texts(css(".entry dt")) == [
     "Cork, clockwise, 24° right, throw 5",
@@ -32,8 +32,8 @@ test "a finished game takes a place in its own house's album, and outlasts a rel
   ]
 
   tab.press("escape")
-  for house in ["Townhouse", "Manor"] {
-    tab.click(house_button(house))
+  for house in [House.townhouse, :manor] {
+    choose_house(tab, house)
     expect album_scores(tab).is_empty()
   }
 }
@@ -41,8 +41,8 @@ test "a finished game takes a place in its own house's album, and outlasts a rel
 test "a game with clearings counts like any other, and is kept and sent with them" {
   set_time_limit(120s)
   tab = open_game()
-  save_games(tab, [cleared_game.launches])
-  for launch in cleared_game.launches {
+  save_games(tab, [game_of(cleared_launches)])
+  for launch in cleared_launches {
     tab.press("c")
     pay_visit(tab, launch)
   }
@@ -65,12 +65,12 @@ test "a game with clearings counts like any other, and is kept and sent with the
 test "a best from before the album stays, with its stars, but has no entry" {
   set_time_limit(120s)
   tab = open_game()
-  tab.store(:local, "records", `{"best":{"cottage":300}}`)
+  save_bests(tab, `{"cottage":300}`)
   tab.reload()
   tab.set_frame_rate(4)
   expect text_of(tab, ".best") == "300" and album_scores(tab).is_empty()
-  expect tab.attribute(css(".street [aria-pressed=true] .stars"), "aria-label") == "3 of 3 stars"
-  for launch in sample_game { pay_visit(tab, launch) }
+  expect stars_in(tab, ".street [aria-pressed=true]") == "★★★"
+  for launch in sample_launches { pay_visit(tab, launch) }
   expect text_of(tab, ".placing") == "It takes first place in the album."
   expect text_of(tab, ".best") == "300" and text_of(tab, ".ending h2") == "The visiting is over"
   expect album_scores(tab) == ["110"]
@@ -79,7 +79,7 @@ test "a best from before the album stays, with its stars, but has no entry" {
 test "an entry that can't be read is left out, and costs no other entry or best" {
   set_time_limit(120s)
   tab = open_game()
-  tab.store(:local, "records", `{"best":{"manor":155}}`)
+  save_bests(tab, `{"manor":155}`)
   save_games(tab, [ending_with(Launch { tip: :cork, aim: 30 })])
   for (damaged, number) in [
     ("cottage/cork,2", "1"),
@@ -91,7 +91,7 @@ test "an entry that can't be read is left out, and costs no other entry or best"
   }
 
   expect album_scores(tab) == ["245"]
-  for launch in sample_game { pay_visit(tab, launch) }
+  for launch in sample_launches { pay_visit(tab, launch) }
   tab.reload()
   expect album_scores(tab) == ["245", "110"]
   expect tab.stored(:local, "records") == `{"best":{"manor":155,"cottage":110}}`
@@ -101,7 +101,11 @@ test "two tabs that finish in one house at the same moment keep each other's gam
   set_time_limit(120s)
   tabs = [open_game(), open_game()]
   last = Launch { tip: :cork, aim: 60, throw: 10 }
-  games = [ending_with(last), [sample_game[0], Launch { tip: :cork, aim: 30 }, last]]
+  games = [sample_launches[1], Launch { tip: :cork, aim: 30 }].map(second => [
+    sample_launches[0],
+    second,
+    last,
+  ])
   for i, tab in tabs {
     for launch in games[i][..2] { pay_visit(tab, launch) }
     choose(tab, last)
@@ -127,7 +131,7 @@ test "the fifth game goes only once a better one has been saved, even by a tab t
   games = lasts.map(((aim, throw)) => ending_with(Launch { tip: :cork, aim, throw }))
   save_games(tab, games, is_heard: false)
   tab.set_storage_full(is_full)
-  for launch in sample_game { pay_visit(tab, launch) }
+  for launch in sample_launches { pay_visit(tab, launch) }
   expect text_of(tab, ".placing") == sentence
   expect tab.stored_keys(:local).count(key => key.starts_with("album/")) == 5
   tab.reload()

@@ -1,9 +1,11 @@
 import test_tabs { BrowserTab, becomes_true, css, wait }
-import ./helpers { brightness_at, choose, color_at, open_game, pay_visit }
+import ./helpers {
+  brightness_at, choose, choose_house, color_at, controls, open_game, pay_visit, picture,
+}
 import ./paint/camera { project }
 import ./rules/houses { House }
 import ./rules/launch { Launch }
-import ./rules/samples { played, sample_game }
+import ./rules/samples { played, sample_launches }
 import ./rules/vector { at }
 
 with test_tabs
@@ -19,7 +21,7 @@ test "every doorway has a dark rug, whose arrow points through it" {
   house = each(House.cottage, House.townhouse, House.manor)
   plan = house.plan()
   tab = open_game()
-  tab.click(css(".street .title", text: house.title))
+  choose_house(tab, house)
   tab.type("Aim", "85")
   tab.type("Throw", "1")
   wait(500ms)
@@ -69,8 +71,8 @@ test "the controls say what has been chosen" {
   tab.click("Counterclockwise")
   tab.type("Aim", "-42")
   tab.type("Throw", "9")
-  expect tab.texts(css(".launcher [aria-pressed=true]")) == ["Cork", "Counterclockwise"]
-  expect tab.texts(css(".reading")) == ["42° left", "9 of 10"]
+  expect controls(tab) == "Cork | Counterclockwise | 42° left | 9 of 10"
+  expect tab.attribute("Hurry", "aria-pressed") == "false"
   expect tab.is_visible("Curves left, and follows a wall on its left.")
 }
 
@@ -92,15 +94,14 @@ test "the dust is swept where the tip went, and left alone elsewhere" {
 
 test "the picture and its description show the fallen pins and the woken chinchilla" {
   tab = open_game()
-  expect tab.name_of(css("canvas"))
-    == "The cottage, with 18 pins standing and the chinchilla asleep"
+  expect picture(tab) == "The cottage, with 18 pins standing and the chinchilla asleep"
 
   // Her head comes up to here when she sits, and this is the pink pin that the top will hit.
   (head, pin) = (at(420.0, 296.0), at(355.0, 216.0))
   expect brightness_at(tab, head) < 450 and brightness_at(tab, pin) > 500
-  pay_visit(tab, sample_game[0])
+  pay_visit(tab, sample_launches[0])
   wait(2s)
-  expect tab.name_of(css("canvas")) == "The cottage, with 11 pins standing and the chinchilla awake"
+  expect picture(tab) == "The cottage, with 11 pins standing and the chinchilla awake"
   expect brightness_at(tab, head) > 550 and brightness_at(tab, pin) < 450
 }
 

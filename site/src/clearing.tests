@@ -1,18 +1,16 @@
 import test_tabs { BrowserTab, becomes_true, css, wait }
 import ./helpers {
-  brightness_at, choose, controls, figures, house_button, open_game, pay_visit, text_of,
+  brightness_at, choose, choose_house, controls, figures, open_game, pay_visit, picture, text_of,
 }
 import ./paint/camera { project }
 import ./rules/launch { Launch }
-import ./rules/samples { played, sample_game, waking_launch }
+import ./rules/samples { played, sample_launches, waking_launch }
 
 with test_tabs
 
-fn picture(tab: BrowserTab) -> Text { tab.name_of(css("canvas")) }
-
 // The picture's brightness at each pin that the sample game's first visit leaves lying.
 fn lying_places(tab: BrowserTab) -> List<Int> {
-  lying = played(:cottage, sample_game[..1]).rack.pins.filter(pin => pin.is_lying())
+  lying = played(:cottage, sample_launches[..1]).rack.pins.filter(pin => pin.is_lying())
   lying.map(pin => brightness_at(tab, project(pin.position(), height: 6.0)))
 }
 
@@ -21,7 +19,7 @@ test "Clear away waits for the rim, and then takes the lying pins and nothing el
   tab = open_game()
   expect tab.is_disabled("Clear away")
   tab.press("c")
-  choose(tab, sample_game[0])
+  choose(tab, sample_launches[0])
   for key in ["h", "l"] { tab.press(key) }
   expect becomes_true(16s, () => tab.count(css(".tally span")) >= 2)
   expect tab.is_disabled("Clear away") and tab.is_disabled("Launch")
@@ -29,7 +27,7 @@ test "Clear away waits for the rim, and then takes the lying pins and nothing el
   expect becomes_true(16s, () => tab.is_enabled("Launch"))
   wait(3s)
 
-  trail = played(:cottage, sample_game[..1]).visits[0].trail
+  trail = played(:cottage, sample_launches[..1]).visits[0].trail
   swept = [150, 300, 450].map(i => project(trail[i]))
   (pins, trail_colors) = (lying_places(tab), swept.map(place => brightness_at(tab, place)))
   tab.click("Clear away")
@@ -55,7 +53,7 @@ test "on a cleared floor she sleeps, and the guest book says which visit had it"
   )
 
   tab = open_game()
-  pay_visit(tab, sample_game[0])
+  pay_visit(tab, sample_launches[0])
   if clears { tab.click("Clear away") }
   pay_visit(tab, waking_launch)
   expect text_of(tab, "li:nth-child(2) .tally span") == tally
@@ -73,7 +71,7 @@ test "C clears too, but not behind the help or as part of a copy" {
   set_time_limit(120s)
   (clears, points, score) = each((false, "+135", "205"), (true, "+35", "105"))
   tab = open_game()
-  pay_visit(tab, sample_game[0])
+  pay_visit(tab, sample_launches[0])
   tab.press("control+c")
   tab.click("How to play")
   tab.press("c")
@@ -87,7 +85,7 @@ test "C clears too, but not behind the help or as part of a copy" {
 test "a visit that topples nothing leaves nothing to clear, and a new game has every pin" {
   set_time_limit(120s)
   tab = open_game()
-  pay_visit(tab, sample_game[0])
+  pay_visit(tab, sample_launches[0])
   tab.click("Clear away")
   pay_visit(tab, Launch { tip: :cork, aim: -70, throw: 2 })
   expect text_of(tab, "li:nth-child(2) .tally span") == "chinchilla −50"
@@ -101,7 +99,7 @@ test "the manor's pins can be cleared" {
   set_time_limit(120s)
   (clears, points, score) = each((false, "+10", "45"), (true, "+25", "60"))
   tab = open_game()
-  tab.click(house_button("Manor"))
+  choose_house(tab, :manor)
   pay_visit(tab, Launch { tip: :cork, aim: 60, throw: 10 })
   if clears { tab.click("Clear away") }
   pay_visit(tab, Launch { tip: :bead, aim: 80, throw: 8 })
@@ -112,13 +110,13 @@ test "the manor's pins can be cleared" {
 test "the dots follow a clearing" {
   set_time_limit(120s)
   launch = Launch { tip: :needle, aim: 29, throw: 10 }
-  var game = played(:cottage, sample_game[..1])
+  var game = played(:cottage, sample_launches[..1])
   old_dot = project(game.foresee(launch, 170)[54])
   game.clear_away()
   new_dot = project(game.foresee(launch, 170)[54])
 
   tab = open_game()
-  pay_visit(tab, sample_game[0])
+  pay_visit(tab, sample_launches[0])
   choose(tab, launch)
   wait(3s)
   dot = 0xff + 0xe9 + 0xa6

@@ -1,9 +1,9 @@
 import test_tabs { BrowserTab, becomes_true, css, open_tab, wait }
 import ./helpers {
   controls, figures, in_entry, on_screen, open_game, open_on_touch_screen, pay_visit, save_games,
-  text_of,
+  sliders, text_of,
 }
-import ./rules/samples { friends_code, sample_game }
+import ./rules/samples { friends_code, sample_game, sample_launches }
 import ./rules/vector { Vector, at }
 
 // Only `wait` moves this clock, so two taps are just as far apart as a test says.
@@ -37,7 +37,7 @@ test "a double click on Try again from brings back the launch that was made" {
 test "a double click that closes a dialog leaves the game alone, and the floor still aims" {
   set_time_limit(120s)
   tab = open_game()
-  pay_visit(tab, sample_game[0])
+  pay_visit(tab, sample_launches[0])
   for (opener, closer) in [
     ("Start again", "Keep playing"),
     ("Album", "Back to the house"),
@@ -54,10 +54,10 @@ test "a double click that closes a dialog leaves the game alone, and the floor s
   tab.point_at(css("canvas"), near.x, near.y)
   tab.pointer_down()
   tab.pointer_up()
-  expect text_of(tab, ".reading") == "Straight | 5 of 10"
+  expect sliders(tab) == "Straight | 5 of 10"
   tab.point_at(css("canvas"), far.x, far.y)
   tab.double_click(css("canvas"))
-  expect text_of(tab, ".reading") == "45° left | 8 of 10"
+  expect sliders(tab) == "45° left | 8 of 10"
 }
 
 // The buttons that lead from a game under way to each thing that can be pressed and then goes, or
@@ -173,11 +173,10 @@ test "a tap beside the album closes it, and the next aims only if it comes 0.7 s
   place = at(house.x + 10.0, house.y + house.height / 2.0)
   tab.click("Album")
   tap(tab, place)
-  expect tab.count(css("dialog")) == 0 and text_of(tab, ".reading") == "28° right | 5 of 10"
+  expect tab.count(css("dialog")) == 0 and sliders(tab) == "28° right | 5 of 10"
   wait(pause)
   tap(tab, place)
-  expect text_of(tab, ".reading")
-    == if aims { "53° left | 10 of 10" } else { "28° right | 5 of 10" }
+  expect sliders(tab) == if aims { "53° left | 10 of 10" } else { "28° right | 5 of 10" }
 }
 
 test "pressing twice on the ending or a friend's game doesn't reach the controls that follow" {

@@ -1,5 +1,5 @@
 import test_tabs { css, role, wait }
-import ./helpers { open_game, save_games, text_of }
+import ./helpers { open_game, save_games, sliders, text_of }
 import ./rules/samples { sample_game }
 
 with test_tabs
@@ -10,7 +10,7 @@ test "a launch can be chosen and made from the keyboard, and not changed afterwa
   expect text_of(tab, ".launch") == "Cork, counterclockwise, 26° right, throw 6"
   for key in ["t", "s", "left", "up", "l"] { tab.press(key) }
   expect text_of(tab, ".launch") == "Cork, counterclockwise, 26° right, throw 6"
-  expect text_of(tab, ".reading") == "26° right | 6 of 10"
+  expect sliders(tab) == "26° right | 6 of 10"
 }
 
 test "the arrows stop at the ends of their ranges" {
@@ -19,14 +19,14 @@ test "the arrows stop at the ends of their ranges" {
   tab.type("Throw", "1")
   tab.click("Cork")
   for key in ["right", "down", "t"] { tab.press(key) }
-  expect text_of(tab, ".reading") == "85° right | 1 of 10"
+  expect sliders(tab) == "85° right | 1 of 10"
   expect tab.attribute("Needle", "aria-pressed") == "true"
 }
 
 test "a slider that has the focus keeps the arrows to itself" {
   tab = open_game()
   tab.press_in("Throw", "left")
-  expect text_of(tab, ".reading") == "28° right | 4 of 10"
+  expect sliders(tab) == "28° right | 4 of 10"
 }
 
 test "holding L launches only one top" {

@@ -1,7 +1,7 @@
 import test_tabs { css, role, wait }
 import ./helpers {
-  album_scores, chosen_house, figures, house_button, open_game, pay_visit, save_games, saved_texts,
-  text_of, watch_to_the_end,
+  album_scores, choose_house, chosen_house, figures, open_game, pay_visit, save_bests, save_games,
+  saved_texts, text_of, watch_to_the_end,
 }
 import ./rules/launch { Launch }
 import ./rules/samples { cleared_code, friends_code, sample_code, sample_game }
@@ -13,7 +13,7 @@ const broken_link_message = "That link doesn't hold a game that can be played, s
 test "a copied link shows its game in another browser, which can watch it and saves nothing" {
   set_time_limit(120s)
   tab = open_game(address: "/?from=here")
-  tab.click(house_button("Townhouse"))
+  choose_house(tab, :townhouse)
   pay_visit(tab, Launch { tip: :bead, spin: :counterclockwise, aim: -75, throw: 7 })
   pay_visit(tab, Launch { tip: :bead, spin: :clockwise, aim: -83, throw: 10 })
   pay_visit(tab, Launch { tip: :bead, spin: :counterclockwise, aim: -52, throw: 5 })
@@ -56,8 +56,8 @@ test "a sent game takes no launch, returns when its replay is stopped, and stays
   tab.click("Stop")
   expect text_of(tab, ".invitation .total") == "175" and tab.count(css("li")) == 0
   expect tab.is_visible("Watch") and tab.is_visible("Beat it")
-  tab.click(house_button("Manor"))
-  tab.click(house_button("Townhouse"))
+  choose_house(tab, :manor)
+  choose_house(tab, :townhouse)
   expect tab.count(css(".invitation")) == 0 and tab.is_enabled("Launch") and tab.address() == "/"
 }
 
@@ -77,7 +77,7 @@ test "a link that holds no game gets a message and a new game, and changes nothi
 
   other = open_game()
   save_games(other, [sample_game])
-  other.store(:local, "records", `{"best":{"cottage":110}}`)
+  save_bests(other, `{"cottage":110}`)
   saved = saved_texts(other)
   other.close()
 
@@ -110,7 +110,7 @@ test "a link that's opened over a game asks first" {
   expect chosen_house(tab) == "Cottage" and tab.count(css("li")) == 1 and tab.address() == "/"
 
   // It takes the place of any other question.
-  tab.click(house_button("Manor"))
+  choose_house(tab, :manor)
   tab.visit("/#{friends_code}")
   tab.click("Give up")
   expect chosen_house(tab) == "Townhouse" and text_of(tab, ".invitation .total") == "175"
@@ -144,8 +144,8 @@ test "a challenge ends when another house is chosen, or the page is reloaded" {
   tab = open_game(address: "/#{friends_code}")
   tab.click("Beat it")
   expect tab.is_visible("Score to beat: 175")
-  if each(true, false) { tab.click(house_button("Manor")) } else { tab.reload() }
+  if each(true, false) { choose_house(tab, :manor) } else { tab.reload() }
   expect tab.count(css(".banner, .invitation")) == 0
-  tab.click(house_button("Townhouse"))
+  choose_house(tab, :townhouse)
   expect tab.count(css(".banner, .invitation")) == 0 and tab.is_enabled("Launch")
 }

@@ -1,23 +1,23 @@
 import test_tabs { becomes_true, css, wait }
 import ./helpers {
-  album_scores, choose, controls, figures, floor_sample, open_game, pay_visit, save_games,
-  saved_texts, text_of, watch_to_the_end,
+  album_scores, choose, controls, figures, floor_sample, open_game, pay_visit, save_bests,
+  save_games, saved_texts, text_of, watch_to_the_end,
 }
-import ./rules/samples { sample_game }
+import ./rules/samples { sample_game, sample_launches }
 
 with test_tabs
 
 test "a replay ends as the game did, with the same guest book and trails, and saves nothing" {
   set_time_limit(120s)
   tab = open_game()
-  for launch in sample_game { pay_visit(tab, launch) }
+  for launch in sample_launches { pay_visit(tab, launch) }
 
   // The last top takes a while to come wholly to rest.
   wait(8s)
   (guest_book, floor) = (text_of(tab, ".guest-book"), floor_sample(tab))
 
   // A replay that was entered would beat this.
-  tab.store(:local, "records", `{"best":{"cottage":5}}`)
+  save_bests(tab, `{"cottage":5}`)
   saved = saved_texts(tab)
   tab.reload()
   tab.set_frame_rate(4)
@@ -76,8 +76,8 @@ test "watching asks before it ends a game, which goes on just as it was if it's 
   set_time_limit(120s)
   tab = open_game()
   save_games(tab, [sample_game])
-  pay_visit(tab, sample_game[0])
-  choose(tab, sample_game[1])
+  pay_visit(tab, sample_launches[0])
+  choose(tab, sample_launches[1])
   before = tab.screen()
   tab.click("Album")
   tab.click("Watch")
@@ -85,6 +85,6 @@ test "watching asks before it ends a game, which goes on just as it was if it's 
   tab.click("Keep playing")
   tab.press("escape")
   expect tab.screen() == before
-  pay_visit(tab, sample_game[1])
+  pay_visit(tab, sample_launches[1])
   expect text_of(tab, ".points") == "+70 | +5"
 }

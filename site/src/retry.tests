@@ -1,10 +1,10 @@
 import test_tabs { BrowserTab, css, wait }
 import ./helpers {
-  album_scores, choose, controls, figures, floor_sample, in_entry, open_game, pay_visit, save_games,
-  text_of,
+  album_scores, choose, controls, figures, floor_sample, in_entry, open_game, pay_visit, picture,
+  save_games, stars_in, text_of,
 }
 import ./rules/launch { Launch }
-import ./rules/samples { cleared_code, cleared_game, sample_game }
+import ./rules/samples { cleared_game, cleared_launches, sample_game, sample_launches }
 
 with test_tabs
 
@@ -15,17 +15,15 @@ fn retry_sample(tab: BrowserTab, visit: Int) {
   tab.click(in_entry(place, "[aria-label='Try again from visit {visit}']"))
 }
 
-fn is_chinchilla_awake(tab: BrowserTab) -> Bool { tab.name_of(css("canvas")).ends_with("awake") }
-
 test "a game that's tried again stands as it did, and isn't added if it ends the same way" {
   set_time_limit(120s)
   tab = open_game()
   save_games(tab, [sample_game])
   retry_sample(tab, 2)
-  expect figures(tab) == ["70", "2 of 3"] and is_chinchilla_awake(tab)
+  expect figures(tab) == ["70", "2 of 3"] and picture(tab).ends_with("awake")
   expect controls(tab) == "Bead | Clockwise | 28° right | 5 of 10"
   expect text_of(tab, ".rooms") == "Hall, Kitchen, Pantry, Bedroom, Study"
-  for launch in sample_game[1..] { pay_visit(tab, launch) }
+  for launch in sample_launches[1..] { pay_visit(tab, launch) }
   expect figures(tab) == ["110", "3 of 3"] and album_scores(tab) == ["110"]
   expect text_of(tab, ".placing") == "It's already in the album."
 
@@ -40,11 +38,11 @@ test "bettering the last visit fills the album, and tying its fifth isn't enough
   tab = open_game()
   save_games(tab, [sample_game])
   retry_sample(tab, 3)
-  expect figures(tab) == ["75", "3 of 3"] and not is_chinchilla_awake(tab)
+  expect figures(tab) == ["75", "3 of 3"] and picture(tab).ends_with("asleep")
   pay_visit(tab, Launch { tip: :cork, aim: 30 })
   expect text_of(tab, ".points") == "+70 | +5 | +170" and text_of(tab, ".best") == "245"
   expect text_of(tab, ".placing") == "It takes first place in the album."
-  expect tab.attribute(css(".rating .stars"), "aria-label") == "2 of 3 stars"
+  expect stars_in(tab, ".rating") == "★★☆"
   expect album_scores(tab) == ["245", "110"]
 
   for (launch, score, place) in [
@@ -72,8 +70,8 @@ test "trying again asks first, and then shows that game's trails and dots, and n
   set_time_limit(120s)
   tab = open_game()
   save_games(tab, [sample_game])
-  pay_visit(tab, sample_game[0])
-  choose(tab, sample_game[1])
+  pay_visit(tab, sample_launches[0])
+  choose(tab, sample_launches[1])
   wait(3s)
   by_hand = floor_sample(tab)
 
@@ -81,7 +79,7 @@ test "trying again asks first, and then shows that game's trails and dots, and n
   tab.reload()
   tab.set_frame_rate(4)
   pay_visit(tab, Launch { tip: :cork, aim: 60, throw: 10 })
-  choose(tab, sample_game[1])
+  choose(tab, sample_launches[1])
   wait(500ms)
   expect floor_sample(tab) != by_hand
   retry_sample(tab, 2)
@@ -93,11 +91,11 @@ test "trying again asks first, and then shows that game's trails and dots, and n
 test "trying again repeats the earlier clearings, and leaves the next one to the player" {
   set_time_limit(120s)
   tab = open_game()
-  tab.store(:local, "album/{cleared_code}", "1")
+  save_games(tab, [cleared_game])
   tab.click("Album")
   tab.click("Try again from visit 3")
   expect figures(tab) == ["200", "3 of 3"] and tab.is_enabled("Clear away")
-  pay_visit(tab, cleared_game.launches[2])
+  pay_visit(tab, cleared_launches[2])
   expect text_of(tab, ".points") == "+70 | +130 | +30" and album_scores(tab) == ["230", "220"]
   expect tab.texts(css(".launch")).map(line => line.ends_with(", floor cleared"))
     == [false, true, false]

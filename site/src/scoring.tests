@@ -1,7 +1,9 @@
 import test_tabs { becomes_true, css, wait }
-import ./helpers { brightness_at, choose, figures, open_game, pay_visit, text_of }
+import ./helpers {
+  brightness_at, choose, choose_house, figures, open_game, pay_visit, picture, text_of,
+}
 import ./rules/launch { Launch }
-import ./rules/samples { sample_game }
+import ./rules/samples { sample_launches }
 import ./rules/vector { at }
 
 with test_tabs
@@ -13,14 +15,14 @@ test "a whole game is scored and written up, and can be played again from a clea
   hall_floor = List.filled_by(8, i => at(310.0 + 6.0 * F64(i), 520.0))
   dust = hall_floor.map(place => brightness_at(tab, place))
 
-  pay_visit(tab, sample_game[0])
+  pay_visit(tab, sample_launches[0])
   expect figures(tab) == ["70", "2 of 3"]
     and tab.is_visible("The rim is down. That visit scored 70.")
   expect text_of(tab, ".rooms") == "Hall, Kitchen, Pantry, Bedroom, Study"
   expect text_of(tab, ".tally span") == "+5 | +10 | +25 | +50 | −20 | +25 | +25 | chinchilla −50"
 
-  pay_visit(tab, sample_game[1])
-  pay_visit(tab, sample_game[2])
+  pay_visit(tab, sample_launches[1])
+  pay_visit(tab, sample_launches[2])
   expect figures(tab) == ["110", "3 of 3"] and not tab.is_visible("Launch")
   expect text_of(tab, ".points") == "+70 | +5 | +35"
   expect tab.texts(css(".launch"))[2] == "Needle, counterclockwise, 40° left, throw 8"
@@ -38,7 +40,7 @@ test "a whole game is scored and written up, and can be played again from a clea
 test "the chinchilla sleeps on when a top is launched at the other end of the house" {
   set_time_limit(120s)
   tab = open_game()
-  tab.click(css(".street button .title", text: "Townhouse"))
+  choose_house(tab, :townhouse)
 
   // This leaves a pin skidding beside her basket as the rim comes down.
   pay_visit(tab, Launch { tip: :cork, aim: 28, throw: 4 })
@@ -48,7 +50,7 @@ test "the chinchilla sleeps on when a top is launched at the other end of the ho
   expect figures(tab) == ["170", "3 of 3"]
     and tab.is_visible("The rim is down. That visit scored nothing.")
   expect text_of(tab, "li:last-child .tally span") == "+5 | +5 | +10 | −20"
-  expect tab.name_of(css("canvas")).ends_with("the chinchilla asleep")
+  expect picture(tab).ends_with("the chinchilla asleep")
 }
 
 test "a double click launches just one top" {
@@ -74,7 +76,7 @@ test "a visit ends the same way without hurrying, and at another frame rate" {
   set_time_limit(120s)
   tab = open_game()
   tab.set_frame_rate(7)
-  choose(tab, sample_game[0])
+  choose(tab, sample_launches[0])
   tab.click("Launch")
   wait(6s)
   expect tab.is_disabled("Launch")
@@ -95,8 +97,8 @@ test "a top waits while its tab is hidden" {
 test "a top waits behind the help, and then scores what it would have anyway" {
   set_time_limit(120s)
   tab = open_game()
-  pay_visit(tab, sample_game[0])
-  choose(tab, sample_game[1])
+  pay_visit(tab, sample_launches[0])
+  choose(tab, sample_launches[1])
   tab.click("Launch")
   wait(1s)
   tab.click("How to play")

@@ -1,11 +1,10 @@
 import random { Rng }
 import test_tabs { BrowserTab, TestColor, wait }
-import ../helpers { color_at, house_button, open_game, pay_visit, text_of }
+import ../helpers { album_key, choose_house, color_at, open_game, pay_visit, save_games, text_of }
 import ../rules/house { doorstep }
 import ../rules/houses { House }
-import ../rules/itinerary { Itinerary }
 import ../rules/launch { Launch }
-import ../rules/samples { played, sample_game }
+import ../rules/samples { game_of, played, sample_launches }
 import ../rules/top { Spin, Tip }
 
 with test_tabs
@@ -69,10 +68,10 @@ test "a pin that lies against the kitchen's front wall shows whole, until it's c
 test "before the sample game's third visit, the waiting top and all eight lying pins show" {
   set_time_limit(120s)
   tab = open_game()
-  for launch in sample_game[..2] { pay_visit(tab, launch) }
+  for launch in sample_launches[..2] { pay_visit(tab, launch) }
   wait(2s)
   for tip in Tip.all { expect_whole_waiting_top(tab, tip) }
-  lying = played(:cottage, sample_game[..2]).rack.pins.filter(pin => pin.is_lying())
+  lying = played(:cottage, sample_launches[..2]).rack.pins.filter(pin => pin.is_lying())
   expect lying.map(pin => points_showing(tab, pin)) == [pin_points.size; 8]
 }
 
@@ -90,14 +89,14 @@ test "in any game, the waiting top shows, and a lying pin does unless it's by th
   house = House.all[each(0..3)]
   var rng = random.new(Int(house)), pins_seen = 0
   tab = open_game()
-  tab.click(house_button(house.title))
+  choose_house(tab, house)
   for round in 0..12 {
     launches = [any_launch(edit rng), any_launch(edit rng), Launch {}]
-    key = "album/{Itinerary { house, launches }.code()}"
-    tab.store(:local, key, "0")
+    game = game_of(launches, house)
+    save_games(tab, [game])
     for button in ["Album", "Try again from visit 3"] { tab.click(button) }
     if round > 0 { tab.click("Give up") }
-    tab.store(:local, key, none)
+    tab.store(:local, album_key(game), none)
     wait(500ms)
 
     expect_whole_waiting_top(tab, Tip.all[(Int(launches[1].tip) + 1) % 3])

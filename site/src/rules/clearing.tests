@@ -2,7 +2,7 @@ import ./game { Game }
 import ./houses { House }
 import ./launch { Launch }
 import ./pins { Rack }
-import ./samples { cleared_game, play_out, played, sample_game, waking_launch }
+import ./samples { cleared_game, play_out, played, sample_launches, waking_launch }
 import ./visit { Visit }
 
 // How many pins are standing, lying and cleared away.
@@ -19,7 +19,7 @@ test "clearing takes the lying pins, but only between visits, and changes nothin
   var game = Game(:cottage)
   game.clear_away()
   expect game == Game(:cottage)
-  game.launch(sample_game[0])
+  game.launch(sample_launches[0])
   while game.phase() == :spinning {
     expect not game.can_clear()
     game.clear_away()
@@ -35,17 +35,17 @@ test "clearing takes the lying pins, but only between visits, and changes nothin
 }
 
 test "a finished game can't be cleared" {
-  var game = played(:cottage, sample_game)
+  var game = played(:cottage, sample_launches)
   game.clear_away()
-  expect game == played(:cottage, sample_game) and game.rack.has_lying_pins()
+  expect game == played(:cottage, sample_launches) and game.rack.has_lying_pins()
 }
 
 test "a clearing can help the next visit, or harm it" {
   (house, first, second, as_left, as_cleared) = each(
-    (House.cottage, sample_game[0], waking_launch, (80, 150), (130, 200)),
+    (House.cottage, sample_launches[0], waking_launch, (80, 150), (130, 200)),
     (
       House.cottage,
-      sample_game[0],
+      sample_launches[0],
       Launch { tip: :bead, spin: :counterclockwise, aim: 50 },
       (135, 205),
       (35, 105),

@@ -1,8 +1,7 @@
 import ./samples { cleared_code, cleared_game, sample_code, sample_game }
 
 test "a code has the house, and then each launch" {
-  itinerary = Itinerary { house: :cottage, launches: sample_game }
-  expect itinerary.code() == sample_code and Itinerary.from_code(sample_code) == itinerary
+  expect sample_game.code() == sample_code and Itinerary.from_code(sample_code) == sample_game
 }
 
 test "a code marks each launch that came after a clearing" {

@@ -20,9 +20,20 @@ pub fn played(house: House, launches: [Launch]) -> Game {
   game
 }
 
+// `cleared` says, for each launch, whether the floor was cleared just before it.
+pub fn game_of(
+  launches: [Launch; 3],
+  house: House = :cottage,
+  cleared: [Bool; 3] = [false; 3],
+) -> Itinerary {
+  Itinerary { house, launches, clearings: cleared }
+}
+
 // A whole game in the cottage. It leaves three pins standing, worth 10, 50 and 100, out of 370 in
 // all. The three black pins cost 50, and so does one waking, so it scores 110.
-pub const sample_game = [
+pub const sample_game = game_of(sample_launches)
+
+pub const sample_launches = [
   Launch { tip: :cork, aim: 24 },
   Launch { tip: :bead, aim: 28 },
   Launch { tip: :needle, spin: :counterclockwise, aim: -40, throw: 8 },
@@ -37,17 +48,16 @@ pub const sample_code =
 pub const waking_launch = Launch { tip: :cork, spin: :counterclockwise, aim: 60, throw: 8 }
 
 // Its visits score 70, 130 and 20. With no clearing they score 70, 80 and 30.
-pub const cleared_game = Itinerary {
-  house: :cottage,
-  launches: [sample_game[0], waking_launch, sample_game[1]],
-  clearings: [false, true, true],
-}
+pub const cleared_game = game_of(cleared_launches, cleared: [false, true, true])
+pub const cleared_launches = [sample_launches[0], waking_launch, sample_launches[1]]
 
 pub const cleared_code =
   "cottage/cork,24,5,clockwise/cleared,cork,60,8,counterclockwise/cleared,bead,28,5,clockwise"
 
 // The sample game with another last launch.
-pub fn ending_with(last: Launch) -> [Launch; 3] { [sample_game[0], sample_game[1], last] }
+pub fn ending_with(last: Launch) -> Itinerary {
+  game_of([sample_launches[0], sample_launches[1], last])
+}
 
 // A game in the townhouse, whose visits score 40, 30 and 105.
 pub const friends_code =

@@ -1,7 +1,7 @@
 import test_tabs { becomes_true, css, role, wait }
 import ./helpers {
-  album_scores, choose, choose_house, in_entry, open_game, pay_visit, save_bests, save_games,
-  stars_in, text_of,
+  album_scores, choose, choose_house, open_game, pay_visit, save_bests, save_games, stars_in,
+  text_of,
 }
 import ./rules/houses { House }
 import ./rules/launch { Launch }
@@ -149,18 +149,4 @@ test "a top waits behind the album" {
   tab.click("Back to the house")
   wait(2s)
   expect text_of(tab, ".spin") != spin
-}
-
-test "on a phone, a full album fits, its last game can be watched, and the way out is in view" {
-  (width, height) = each((320, 568), (800, 390))
-  tab = open_game()
-  tab.resize(width, height)
-  save_games(tab, [20, 30, 40, 60, 80].map(aim => ending_with(Launch { tip: :cork, aim })))
-  tab.click("Album")
-  way_out = tab.bounding_box("Back to the house")
-  expect way_out.y + way_out.height <= F64(height) and not tab.overflows_horizontally(role(:dialog))
-  tab.click(in_entry(5, ".offers > button:first-child"))
-  for box in [tab.bounding_box("Stop"), tab.bounding_box(css("canvas"))] {
-    expect box.y >= 0.0 and box.y + box.height <= F64(height) and box.x + box.width <= F64(width)
-  }
 }

@@ -125,13 +125,3 @@ test "the dots follow a clearing" {
   wait(500ms)
   expect brightness_at(tab, old_dot) != dot and brightness_at(tab, new_dot) == dot
 }
-
-test "on a phone, held either way, Launch and Clear away are in view with the house" {
-  (width, height) = each((320, 568), (390, 800), (667, 375), (800, 390))
-  tab = open_game()
-  tab.resize(width, height)
-  for target in ["Launch", "Clear away", css("canvas")] {
-    box = tab.bounding_box(target)
-    expect box.y >= 0.0 and box.y + box.height <= F64(height) and box.x + box.width <= F64(width)
-  }
-}

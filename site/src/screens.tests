@@ -1,19 +1,41 @@
-import test_tabs { BrowserTab, css }
-import ./helpers { controls, open_on_touch_screen, text_of }
-import ./rules/samples { friends_code, sample_code }
+import test_tabs { BrowserTab, css, role }
+import ./helpers { controls, in_entry, open_game, open_on_touch_screen, save_games, text_of }
+import ./rules/launch { Launch }
+import ./rules/samples { ending_with, friends_code, sample_code }
 
 with test_tabs
 
-// The house and these are wholly on the screen, and none covers another.
+const house = css("canvas")
+
+// These are wholly on the screen, and none covers another.
 fn expect_in_view(tab: BrowserTab, width: Int, height: Int, targets: [Text]) {
-  boxes = ([css("canvas")] + targets).map(target => tab.bounding_box(target))
+  boxes = targets.map(target => tab.bounding_box(target))
   for i, box in boxes {
     expect box.x >= 0.0 and box.x + box.width <= F64(width)
-    expect box.y >= 0.0 and box.y + box.height <= F64(height)
+    expect box.y >= 0.0 and box.y + box.height < F64(height)
     expect not boxes[..i].any(other => other.overlaps(box))
   }
 
   expect not tab.overflows_horizontally(css("html"))
+}
+
+test "in a window of a phone's size, either way up, the house is in view with its buttons" {
+  (width, height) = each((320, 568), (390, 800), (667, 375), (800, 390), (932, 430))
+  tab = open_game()
+  tab.resize(width, height)
+  expect_in_view(tab, width, height, [house, "Launch", "Hurry", "Clear away"])
+}
+
+test "on a phone, a full album fits, its last game can be watched, and the way out is in view" {
+  (width, height) = each((320, 568), (800, 390))
+  tab = open_game()
+  tab.resize(width, height)
+  save_games(tab, [20, 30, 40, 60, 80].map(aim => ending_with(Launch { tip: :cork, aim })))
+  tab.click("Album")
+  expect_in_view(tab, width, height, ["Back to the house"])
+  expect not tab.overflows_horizontally(role(:dialog))
+  tab.click(in_entry(5, ".offers > button:first-child"))
+  expect_in_view(tab, width, height, [house, "Stop"])
 }
 
 test "on a small phone, the house is in view with the buttons that a game or a link needs" {
@@ -22,17 +44,17 @@ test "on a small phone, the house is in view with the buttons that a game or a l
     each((568, 260), (568, 320), (640, 280), (667, 331), (667, 375), (375, 667), (844, 390))
 
   tab = open_on_touch_screen(width, height)
-  expect_in_view(tab, width, height, ["Launch", "Hurry", "Clear away"])
+  expect_in_view(tab, width, height, [house, "Launch", "Hurry", "Clear away"])
   for control in ["Cork", "Counterclockwise", "Turn the sound off"] { tab.click(control) }
   tab.type("Throw", "9")
   expect controls(tab) == "Cork | Counterclockwise | 28° right | 9 of 10"
 
   tab.visit("/#{sample_code}")
   expect text_of(tab, ".invitation .total") == "110"
-  expect_in_view(tab, width, height, [css(".invitation .total"), "Watch", "Beat it"])
+  expect_in_view(tab, width, height, [house, css(".invitation .total"), "Watch", "Beat it"])
   expect tab.bounding_box(css(".invitation .total")).y < tab.bounding_box("Watch").y
   tab.click("Watch")
-  expect_in_view(tab, width, height, ["Stop"])
+  expect_in_view(tab, width, height, [house, "Stop"])
 }
 
 // The narrowest and widest screens of each layout, and some between.
@@ -68,12 +90,12 @@ test "every sideways screen from 568 by 260 shows the house and its buttons, at 
     // A layout changes just past a round number.
     for height in [step, step + 1].filter(height => height < width) {
       tab.resize(width, height)
-      expect_in_view(tab, width, height, buttons + score)
+      expect_in_view(tab, width, height, [house] + buttons + score)
 
       (house_width, row_width) = least_widths(F64(width), F64(height))
       boxes = buttons.map(button => tab.bounding_box(button))
       last = boxes[boxes.size - 1]
-      expect tab.bounding_box(css("canvas")).width > house_width - 0.1
+      expect tab.bounding_box(house).width > house_width - 0.1
       expect last.x + last.width - boxes[0].x > row_width - 0.1
       expect boxes.all(box => box.height > 43.9)
     }

@@ -1,5 +1,5 @@
-import test_tabs { BrowserTab, css, wait }
-import ./helpers { brightness_at, choose, on_screen, open_game, sliders }
+import test_tabs { BrowserTab, becomes_true, css, wait }
+import ./helpers { brightness_at, choose, color_at, controls, on_screen, open_game, sliders }
 import ./paint/camera { project }
 import ./rules/game { Game }
 import ./rules/launch { Launch }
@@ -65,4 +65,32 @@ test "the arrow's head is on the right for a clockwise spin, and on the left for
   wait(500ms)
   expect brightness_at(tab, project(at(400.0 + side * 49.5, 619.0))) > 700
   expect brightness_at(tab, project(at(400.0 - side * 49.5, 619.0))) < 600
+}
+
+test "the controls say what has been chosen" {
+  tab = open_game()
+  tab.click("Cork")
+  tab.click("Counterclockwise")
+  tab.type("Aim", "-42")
+  tab.type("Throw", "9")
+  expect controls(tab) == "Cork | Counterclockwise | 42° left | 9 of 10"
+  expect tab.attribute("Hurry", "aria-pressed") == "false"
+  expect tab.is_visible("Curves left, and follows a wall on its left.")
+}
+
+fn is_top_on_doorstep(tab: BrowserTab) -> Bool {
+  knob = color_at(tab, 420.0, 560.0)
+  knob.r > 200 and knob.g < 90
+}
+
+test "a launch sends the top off, and locks the controls until its rim is down" {
+  set_time_limit(120s)
+  tab = open_game()
+  expect is_top_on_doorstep(tab)
+  tab.click("Launch")
+  wait(1s)
+  expect not is_top_on_doorstep(tab)
+  expect ["Launch", "Cork", "Clockwise", "Aim", "Throw"].all(control => tab.is_disabled(control))
+  expect becomes_true(60s, () => tab.is_enabled("Launch"))
+  expect is_top_on_doorstep(tab) and tab.is_enabled("Cork")
 }

@@ -24,6 +24,17 @@ test "dragging on the floor aims, until the button is let go" {
   expect tab.value("Aim") == "0" and tab.value("Throw") == "8"
 }
 
+test "a drag goes on aiming once it has left the house, and ends wherever it's let go" {
+  tab = open_game()
+  point_at_floor(tab, 400.0, 536.0)
+  tab.pointer_down()
+  point_at_floor(tab, 900.0, 136.0)
+  expect sliders(tab) == "45° right | 10 of 10"
+  tab.pointer_up()
+  point_at_floor(tab, 300.0, 536.0)
+  expect sliders(tab) == "45° right | 10 of 10"
+}
+
 test "dragging does nothing while a top is spinning" {
   tab = open_game()
   before = sliders(tab)

@@ -1,10 +1,10 @@
 import test_tabs { css, role, wait }
 import ./helpers {
-  album_scores, choose_house, chosen_house, figures, open_game, pay_visit, save_bests, save_games,
-  saved_texts, text_of, watch_to_the_end,
+  album_scores, choose_house, chosen_house, figures, in_entry, open_game, pay_visit, save_bests,
+  save_games, saved_texts, text_of, watch_to_the_end,
 }
 import ./rules/launch { Launch }
-import ./rules/samples { cleared_code, friends_code, sample_code, sample_game }
+import ./rules/samples { cleared_code, friends_code, sample_code, sample_game, sample_launches }
 
 with test_tabs
 
@@ -148,4 +148,59 @@ test "a challenge ends when another house is chosen, or the page is reloaded" {
   expect tab.count(css(".banner, .invitation")) == 0
   choose_house(tab, :townhouse)
   expect tab.count(css(".banner, .invitation")) == 0 and tab.is_enabled("Launch")
+}
+
+test "a sent game outlasts a reload, and its challenge lasts until another link is opened" {
+  set_time_limit(120s)
+  tab = open_game(address: "/#{sample_code}")
+  tab.reload()
+  tab.set_frame_rate(4)
+  expect text_of(tab, ".invitation .total") == "110"
+  tab.click("Beat it")
+  for launch in sample_launches { pay_visit(tab, launch) }
+  expect text_of(tab, ".verdict") == "You tied with your friend's 110."
+  expect text_of(tab, ".placing") == "It takes first place in the album."
+  tab.click("Play again")
+  expect text_of(tab, ".banner") == "Score to beat: 110"
+  tab.visit("/#{friends_code}")
+  expect text_of(tab, ".invitation .total") == "175" and tab.count(css(".banner")) == 0
+}
+
+test "trying again puts a sent game away, and is under way only if it has made a visit" {
+  set_time_limit(120s)
+  tab = open_game()
+  save_games(tab, [sample_game])
+  tab.visit("/#cottage/cork,24,5,clockwise/cleared,cork,60,8,counterclockwise/cork,30,5,clockwise")
+  expect text_of(tab, ".invitation .total") == "200"
+  for button in ["Album", "Try again from visit 2"] { tab.click(button) }
+  expect tab.count(css(".banner, .invitation")) == 0 and tab.address() == "/"
+  expect figures(tab) == ["70", "2 of 3"]
+
+  tab.press("n")
+  for button in ["Give up", "Album", "Try again from visit 1"] { tab.click(button) }
+  choose_house(tab, :manor)
+  expect chosen_house(tab) == "Manor" and not tab.is_visible("Give up this game?")
+}
+
+test "a sent game gives way to the replay of another, until Play again" {
+  set_time_limit(120s)
+  tab = open_game(address: "/#{cleared_code}")
+  save_games(tab, [sample_game])
+  tab.click("Album")
+  tab.click(in_entry(1, ".offers > button:first-child"))
+  watch_to_the_end(tab)
+  expect text_of(tab, ".ending h2") == "The replay is over" and tab.count(css(".invitation")) == 0
+  tab.click("Play again")
+  expect text_of(tab, ".invitation .total") == "220" and tab.address() == "/#{cleared_code}"
+}
+
+test "a link that holds no game leaves the house as it was, and its message goes with that game" {
+  tab = open_game()
+  choose_house(tab, :manor)
+  tab.visit("/#castle")
+  expect tab.is_visible(broken_link_message)
+    and chosen_house(tab) == "Manor"
+    and tab.address() == "/"
+  tab.press("n")
+  expect not tab.is_visible(broken_link_message)
 }

@@ -1,6 +1,7 @@
 import test_tabs { becomes_true, css, wait }
 import ./helpers {
-  brightness_at, choose, choose_house, figures, open_game, pay_visit, picture, text_of,
+  album_scores, brightness_at, choose, choose_house, figures, open_game, pay_visit, picture,
+  stars_in, text_of,
 }
 import ./rules/launch { Launch }
 import ./rules/samples { sample_launches }
@@ -108,4 +109,34 @@ test "a top waits behind the help, and then scores what it would have anyway" {
   expect text_of(tab, ".spin") == spin and spin != "0%"
   expect becomes_true(16s, () => tab.is_enabled("Launch"))
   expect text_of(tab, ".points") == "+70 | +5"
+}
+
+test "a game below nothing is still a best, and the next game beats it with three stars" {
+  set_time_limit(120s)
+  tab = open_game()
+  for (aim, throw) in [(-80, 4), (40, 10), (-40, 5)] {
+    pay_visit(tab, Launch { tip: :cork, aim, throw })
+  }
+
+  expect text_of(tab, ".points") == "+20 | −15 | −45" and stars_in(tab, ".ending") == "☆☆☆"
+  for sentence in [
+    "You scored −40,",
+    "The chinchilla never got a wink.",
+    "The next star is at 110.",
+  ] {
+    expect tab.has_text(css(".ending"), sentence)
+  }
+
+  expect text_of(tab, ".placing") == "It takes first place in the album."
+  expect text_of(tab, ".best") == "−40"
+
+  tab.click("Play again")
+  expect tab.attribute("Hurry", "aria-pressed") == "true"
+  pay_visit(tab, Launch { tip: :bead, spin: :counterclockwise, aim: 45, throw: 9 })
+  pay_visit(tab, Launch { tip: :bead, aim: 25, throw: 8 })
+  pay_visit(tab, Launch { tip: :cork, aim: -25, throw: 4 })
+  expect text_of(tab, ".points") == "+230 | +55 | +45" and stars_in(tab, ".ending") == "★★★"
+  expect text_of(tab, ".ending h2") == "Your best game yet!"
+  expect tab.has_text(css(".ending"), "The chinchilla slept through it all.")
+  expect not tab.has_text(css(".ending"), "next star") and album_scores(tab) == ["330", "−40"]
 }

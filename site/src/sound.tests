@@ -19,3 +19,13 @@ test "sound can be turned off in the middle of a visit, and stays off" with test
   tab.click("Turn the sound on")
   expect tab.is_visible("Turn the sound off")
 }
+
+test "M switches the sound, and the choice outlasts a reload" with test_tabs {
+  tab = open_game()
+  tab.press("m")
+  expect tab.is_visible("Turn the sound on")
+  tab.reload()
+  expect tab.is_visible("Turn the sound on")
+  tab.press("m")
+  expect tab.is_visible("Turn the sound off")
+}

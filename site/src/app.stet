@@ -41,6 +41,8 @@ claim never uses albums.keep except [play.keep_score]
 claim never uses Storage.set except [play.keep_score, sound.toggle_mute]
 
 view Page() {
+  live invitation = links.state.shown_invitation(play.game)
+
   <main class="dark" on.mount={double_clicks.drop_strays()} on.keydown={keys.press(event)}>
     <header>
       <h1>"The Top Goes Visiting"</h1>
@@ -53,7 +55,7 @@ view Page() {
     <div class="panel">
       <Street/>
       <Scoreboard/>
-      if play.shown_invitation is some(sent) {
+      if @invitation is some(sent) {
         <Invitation sent={sent}/>
       } else if play.phase == :finished {
         <Ending/>

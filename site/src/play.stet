@@ -1,16 +1,15 @@
 // The game that's being played, and the launch that the player is getting ready.
-import router
 import storage
 import widgets/dialog
 import ./albums
 import ./links
 import ./paint/effect { Effect }
-import ./rules/album { Entry, Placing }
-import ./rules/game { FinalScore, Game, can_be_played }
+import ./rules/album { Placing }
+import ./rules/game { FinalScore, Game }
 import ./rules/houses { House }
-import ./rules/itinerary { Itinerary }
 import ./rules/launch { Aim, Launch, Throw }
 import ./rules/motion { tick_seconds }
+import ./rules/opening { Opening }
 import ./rules/records { Records }
 import ./rules/top { Spin, Tip }
 import ./rules/vector { Vector }
@@ -30,36 +29,9 @@ pub live launch = @game.scripted_launch() else @chosen
 var chosen = Launch { aim: 28 }
 
 pub live phase = @game.phase()
-pub live can_aim = @game.awaits_player() and @invitation is none
+pub live can_aim = @game.awaits_player() and links.state is not :invitation(_)
 pub live can_clear = @can_aim and @game.can_clear()
 pub live can_stop = @game.is_replay() and @phase != :finished
-
-// A friend's game, which is on offer in place of a new one until it's taken up or left.
-var invitation: Entry? = none
-
-// It gives way to a replay, and comes back as soon as its own has ended.
-pub live shown_invitation = match @game.script {
-  some(script) if @phase != :finished or @invitation?.itinerary != script => none
-  else => @invitation
-}
-
-// The score of a friend's game that the player has taken up. It lasts from one game to the next.
-pub var score_to_beat: Int? = none
-
-// Whether this game stands in for one that a link should have held.
-pub var is_link_broken = false
-
-task open_link {
-  restart on router.fragment()
-
-  code = router.fragment()
-  if not code.is_empty() { start(:link(read_link(code))) }
-}
-
-fn read_link(code: Str) -> Itinerary? {
-  itinerary = try Itinerary.from_code(code)
-  if can_be_played(itinerary) { itinerary } else { none }
-}
 
 live records = storage.slot("records", Records {})
 
@@ -151,7 +123,7 @@ pub fn let_go() {
   if not @can_aim { return }
   sound.switch_on()
   @game.launch(@launch)
-  @is_link_broken = false
+  links.dismiss_message()
 }
 
 pub fn clear_away() {
@@ -159,14 +131,6 @@ pub fn clear_away() {
 }
 
 pub fn toggle_hurry() { @is_hurrying = not @is_hurrying }
-
-// The ways that a game can begin. A retry begins with some of its visits already made.
-pub type Opening =
-  | fresh(House)
-  | replay(Itinerary)
-  | retry(itinerary: Itinerary, visits_made: Int)
-  | link(Itinerary?)
-  | challenge(Entry)
 
 pub fn start_game(house: House) { start(:fresh(house)) }
 
@@ -181,7 +145,7 @@ pub action start(opening: Opening) {
   uncover()
   is_under_way = @phase != :finished and not @game.visits.is_empty() and not @game.is_replay()
   if not is_under_way or await is_given_up() { set_up(opening) }
-  if @invitation is none { links.clear_address() }
+  links.tidy_address()
 }
 
 fn is_given_up() -> Bool {
@@ -194,32 +158,10 @@ fn is_given_up() -> Bool {
 }
 
 fn set_up(opening: Opening) {
-  match opening {
-    :fresh(house) => {
-      if house != @game.house { (@invitation, @score_to_beat) = (none, none) }
-      @game = Game(house)
-    }
-    :replay(itinerary) => {
-      sound.switch_on()
-      @game = Game.replay(itinerary)
-    }
-    :retry(itinerary, visits_made) => {
-      @invitation = none
-      @game = Game.after(itinerary, visits_made)
-      @chosen = itinerary.launches[visits_made]
-    }
-    :link(found) => {
-      @invitation = found.map(itinerary => Entry(itinerary))
-      @score_to_beat = none
-      @game = Game(found?.house else @game.house)
-    }
-    :challenge(sent) => {
-      (@invitation, @score_to_beat) = (none, sent.score)
-      @game = Game(sent.itinerary.house)
-    }
-  }
-
-  @is_link_broken = opening == :link(none)
+  if opening is :replay(_) { sound.switch_on() }
+  if opening is :retry(itinerary, visits_made) { @chosen = itinerary.launches[visits_made] }
+  links.follow(opening, @game.house)
+  @game = opening.game(@game.house)
   @game_number += 1
   @effects = []
 

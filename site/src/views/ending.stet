@@ -1,3 +1,4 @@
+import ../links
 import ../play
 import ../rules/records { star_scores, stars_for }
 import ../words
@@ -20,7 +21,7 @@ pub view Ending() {
         "The visiting is over"
       }
     </h2>
-    if not play.game.is_replay() and play.score_to_beat is some(target) {
+    if not play.game.is_replay() and links.state is :challenge(target) {
       <p class="verdict">{words.verdict(@score, target)}</p>
     }
     <p>

@@ -1,3 +1,4 @@
+import ../links
 import ../play
 import ../rules/game { visits_in_a_game }
 import ../words
@@ -8,7 +9,7 @@ pub view Scoreboard() {
   <section class="scoreboard" aria-label="The score">
     if play.game.is_replay() {
       <strong class="banner">"This is a replay"</strong>
-    } else if play.score_to_beat is some(target) {
+    } else if links.state is :challenge(target) {
       <strong class="banner">"Score to beat: {words.number(target)}"</strong>
     }
     <dl>
@@ -23,8 +24,8 @@ pub view Scoreboard() {
       <div><dt>"Spin"</dt><dd class="spin">"{play.spin_percent}%"</dd></div>
     </dl>
     <div class="gauge" aria-hidden="true"><div style.width="{play.spin_percent}%"></div></div>
-    <p role="status" class.warning={play.is_link_broken}>
-      if play.is_link_broken {
+    <p role="status" class.warning={links.state is :broken}>
+      if links.state is :broken {
         "That link doesn't hold a game that can be played, so here's a new one."
       } else {
         {words.news(play.game)}

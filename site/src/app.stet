@@ -6,6 +6,7 @@ import ./albums
 import ./double_clicks { BrowserEventClock, EventClock }
 import ./keys
 import ./links { BrowserCopier, Copier }
+import ./openings
 import ./play
 import ./rules/game { FinalScore }
 import ./rules/records { Records }
@@ -35,10 +36,10 @@ claim before albums.keep(itinerary) {
   any FinalScore.open returned opened { opened.0 == itinerary }
 }
 
-claim never uses FinalScore.open except [play.keep_score]
-claim never uses Records.enter except [play.keep_score]
-claim never uses albums.keep except [play.keep_score]
-claim never uses Storage.set except [play.keep_score, sound.toggle_mute]
+claim never uses FinalScore.open except [albums.keep_score]
+claim never uses Records.enter except [albums.keep_score]
+claim never uses albums.keep except [albums.keep_score]
+claim never uses Storage.set except [albums.keep_score, sound.toggle_mute]
 
 view Page() {
   live invitation = links.state.shown_invitation(play.game)
@@ -76,7 +77,7 @@ view RestartButton() {
     data-tip="Start again"
     data-tip-keys="N"
     disabled={play.game.visits.is_empty()}
-    on.click={play.start_game(play.game.house)}
+    on.click={openings.start_game(play.game.house)}
   >
     <Icon name={icons.refresh_ccw}/>
   </button>

@@ -56,11 +56,11 @@ test "a second finger doesn't steal the aim, and an interrupted touch doesn't ja
 }
 
 test "the dots show the path for the chosen launch, and go when it's launched" {
-  launch = Launch { tip: :needle, spin: :counterclockwise, aim: -50, throw: 7 }
-  dot = project(Game(:cottage).foresee(launch, 170)[18])
+  needle = Launch { tip: :needle, spin: :counterclockwise, aim: -50, throw: 7 }
+  dot = project(Game(:cottage).foresee(needle, 170)[18])
   tab = open_game()
   expect brightness_at(tab, dot) < 500
-  choose(tab, launch)
+  choose(tab, needle)
   wait(500ms)
   expect brightness_at(tab, dot) == 0xff + 0xe9 + 0xa6
   tab.click("Launch")

@@ -1,5 +1,9 @@
 // The keyboard's shortcuts. The help lists these same commands.
 import widgets/shortcuts { Command }
+import ./clock
+import ./controls
+import ./covers
+import ./openings
 import ./play
 import ./rules/launch { hardest_throw, widest_aim }
 import ./rules/top { Tip }
@@ -44,19 +48,19 @@ pub fn press(event: KeyEvent) {
 }
 
 fn perform(chosen: Action) {
-  next = play.launch
+  next = controls.launch
   match chosen {
-    :launch => play.let_go()
-    :aim(degrees) => play.choose_aim((next.aim + degrees).clamp(-widest_aim, widest_aim))
-    :throw(step) => play.choose_throw((next.throw + step).clamp(1, hardest_throw))
-    :next_tip => play.choose_tip(Tip.all[(Int(next.tip) + 1) % Tip.all.size])
+    :launch => controls.let_go()
+    :aim(degrees) => controls.choose_aim((next.aim + degrees).clamp(-widest_aim, widest_aim))
+    :throw(step) => controls.choose_throw((next.throw + step).clamp(1, hardest_throw))
+    :next_tip => controls.choose_tip(Tip.all[(Int(next.tip) + 1) % Tip.all.size])
     :reverse_spin =>
-      play.choose_spin(if next.spin == :clockwise { :counterclockwise } else { :clockwise })
-    :hurry => play.toggle_hurry()
-    :clear_away => play.clear_away()
-    :stop => play.stop_replay()
-    :new_game => play.start_game(play.game.house)
-    :album => play.open(:album)
+      controls.choose_spin(if next.spin == :clockwise { :counterclockwise } else { :clockwise })
+    :hurry => clock.toggle_hurry()
+    :clear_away => controls.clear_away()
+    :stop => openings.stop_replay()
+    :new_game => openings.start_game(play.game.house)
+    :album => covers.open(:album)
     :mute => sound.toggle_mute()
   }
 }

@@ -1,7 +1,7 @@
 // A game travels as the part of the page's address that follows the #, which needs no server.
 import browser
 import router
-import ./play
+import ./openings
 import ./rules/game { can_be_played }
 import ./rules/houses { House }
 import ./rules/itinerary { Itinerary }
@@ -13,7 +13,7 @@ task open_link {
   restart on router.fragment()
 
   code = router.fragment()
-  if not code.is_empty() { play.start(:link(read_link(code))) }
+  if not code.is_empty() { openings.start(:link(read_link(code))) }
 }
 
 fn read_link(code: Str) -> Itinerary? {

@@ -2,6 +2,7 @@
 import icons { Icon }
 import widgets/dialog
 import ../albums
+import ../covers
 import ../play
 import ../rules/album { Album, Entry }
 import ../rules/houses { House }
@@ -16,17 +17,17 @@ pub view AlbumButton() {
     aria-label="Album"
     data-tip="Album"
     data-tip-keys="A"
-    on.click={play.open(:album)}
+    on.click={covers.open(:album)}
   >
     <Icon name={icons.book_heart}/>
   </button>
-  if play.cover == :album { <AlbumDialog house={play.game.house}/> }
+  if covers.cover == :album { <AlbumDialog house={play.game.house}/> }
 }
 
 view AlbumDialog(house: House) {
   live entries = Album(house, albums.saved).entries
 
-  <dialog.Dialog aria-label="The album" on.close={play.uncover()}>
+  <dialog.Dialog aria-label="The album" on.close={covers.uncover()}>
     <div class="album">
       <h2 tabindex="-1" autofocus>"The {house.title.lower_ascii()}'s album"</h2>
       if @entries.is_empty() {
@@ -35,7 +36,7 @@ view AlbumDialog(house: House) {
       <ol>
         for i, entry in @entries key entry.itinerary.code() { <Kept place={i + 1} entry={entry}/> }
       </ol>
-      <button class="primary" on.click={play.uncover()}>"Back to the house"</button>
+      <button class="primary" on.click={covers.uncover()}>"Back to the house"</button>
     </div>
   </dialog.Dialog>
 }

@@ -1,5 +1,7 @@
 // The canvas, and the loop that keeps it up to date.
 import browser
+import ../clock
+import ../controls
 import ../paint/camera { floor_under, picture_width }
 import ../paint/effect { paint_effect }
 import ../paint/ground { Ground }
@@ -19,13 +21,13 @@ fn animate(canvas: HTMLCanvasElement) {
   loop {
     if was_wiped(pen) { pen = pen_for(canvas) else return }
     ground.catch_up(play.game, play.game_number)
-    paint_scene(pen, ground.dusty, play.game, play.launch, play.path)
-    for effect in play.effects {
+    paint_scene(pen, ground.dusty, play.game, controls.launch, controls.path)
+    for effect in clock.effects {
       paint_effect(pen, effect, play.game.plan.basket, play.game.clock)
     }
 
     now = await Window.next_frame()
-    play.pass_time(min(now - last_frame, longest_frame_ms) / 1000.0)
+    clock.pass_time(min(now - last_frame, longest_frame_ms) / 1000.0)
     last_frame = now
   }
 }
@@ -44,7 +46,7 @@ pub view Board() {
 
   fn aim(event: PointerEvent) {
     if @pointer != event.id { return }
-    play.aim_at(floor_under(at(event.x, event.y) * (picture_width / event.width)))
+    controls.aim_at(floor_under(at(event.x, event.y) * (picture_width / event.width)))
   }
 
   fn release(event: PointerEvent) {
@@ -54,7 +56,7 @@ pub view Board() {
   <canvas
     role="img"
     aria-label={words.picture_summary(play.game)}
-    class.aiming={play.can_aim}
+    class.aiming={controls.can_aim}
     on.mount={await animate(element)}
     on.pointerdown={
       @mouse_press = if event.touch or event.pen { none } else { event }

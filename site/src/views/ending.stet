@@ -1,4 +1,7 @@
+import ../albums
+import ../covers
 import ../links
+import ../openings
 import ../play
 import ../rules/records { star_scores, stars_for }
 import ../words
@@ -15,7 +18,7 @@ pub view Ending() {
     <h2>
       if play.game.is_replay() {
         "The replay is over"
-      } else if play.is_new_best {
+      } else if albums.is_new_best {
         "Your best game yet!"
       } else {
         "The visiting is over"
@@ -31,12 +34,12 @@ pub view Ending() {
     </p>
     if not play.game.is_replay() {
       <p>
-        <span class="placing">{words.placing(play.placing)}</span>" "
-        <button class="link" on.click={play.open(:album)}>"Open the album"</button>
+        <span class="placing">{words.placing(albums.placing)}</span>" "
+        <button class="link" on.click={covers.open(:album)}>"Open the album"</button>
       </p>
     }
     if @next_star is some(needed) { <p class="muted">"The next star is at {needed}."</p> }
-    <button class="primary" on.click={play.start_game(play.game.house)}>"Play again"</button>
+    <button class="primary" on.click={openings.start_game(play.game.house)}>"Play again"</button>
     if play.game.itinerary() is some(itinerary) { <Offers itinerary={itinerary}/> }
   </section>
 }

@@ -1,4 +1,5 @@
 // A line for each visit: how it was launched, where it went and what it knocked over.
+import ../controls
 import ../play
 import ../rules/visit { Visit, waking_penalty }
 import ../words
@@ -9,7 +10,7 @@ pub view GuestBook() {
     if play.game.visits.is_empty() {
       <p>
         "Nobody has called yet."
-        if play.can_aim {
+        if controls.can_aim {
           " Drag on the floor to aim your first top, and then launch it."
         }
       </p>

@@ -1,8 +1,8 @@
 import icons { Icon }
 import widgets/dialog
 import widgets/shortcuts
+import ../covers
 import ../keys
-import ../play
 import ../rules/visit { waking_penalty }
 
 pub view Help() {
@@ -10,12 +10,12 @@ pub view Help() {
     class="ghost icon"
     aria-label="How to play"
     data-tip="How to play"
-    on.click={play.open(:help)}
+    on.click={covers.open(:help)}
   >
     <Icon name={icons.circle_question_mark}/>
   </button>
-  if play.cover == :help {
-    <dialog.Dialog aria-label="The rules" on.close={play.uncover()}>
+  if covers.cover == :help {
+    <dialog.Dialog aria-label="The rules" on.close={covers.uncover()}>
       <div class="help">
         <h2 tabindex="-1" autofocus>"How to play"</h2>
         <p>
@@ -66,7 +66,7 @@ pub view Help() {
           </li>
         </ul>
         <KeySheet/>
-        <button class="primary" on.click={play.uncover()}>"Back to the house"</button>
+        <button class="primary" on.click={covers.uncover()}>"Back to the house"</button>
       </div>
     </dialog.Dialog>
   }

@@ -1,6 +1,6 @@
 // A game that a friend has sent.
 import icons { Icon }
-import ../play
+import ../openings
 import ../rules/album { Entry }
 import ../rules/records { stars_for }
 import ../words
@@ -18,10 +18,10 @@ pub view Invitation(sent: Entry) {
       </p>
     </div>
     <div class="answers">
-      <button on.click={play.start(:replay(sent.itinerary))}>
+      <button on.click={openings.start(:replay(sent.itinerary))}>
         <Icon name={icons.play}/>"Watch"
       </button>
-      <button class="primary" on.click={play.start(:challenge(sent))}>"Beat it"</button>
+      <button class="primary" on.click={openings.start(:challenge(sent))}>"Beat it"</button>
     </div>
   </section>
 }

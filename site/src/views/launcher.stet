@@ -1,41 +1,43 @@
 // The controls for the next launch.
 import icons { Icon }
-import ../play
+import ../clock
+import ../controls
+import ../openings
 import ../rules/launch { hardest_throw, widest_aim }
 import ../rules/top { Spin, Tip }
 import ../words
 
 pub view Launcher() {
   <section class="launcher" aria-label="The next launch">
-    <fieldset disabled={not play.can_aim}>
+    <fieldset disabled={not controls.can_aim}>
       <TipChoice/>
       <SpinChoice/>
       <Sliders/>
     </fieldset>
-    <div class="go" class.crowded={play.can_stop}>
+    <div class="go" class.crowded={openings.can_stop_replay}>
       <button
         class="primary"
         data-tip="Let the top go"
         data-tip-keys="L"
-        disabled={not play.can_aim}
-        on.click={play.let_go()}
+        disabled={not controls.can_aim}
+        on.click={controls.let_go()}
       >
         "Launch"
       </button>
       <button
         data-tip="Watch at four times the speed"
         data-tip-keys="H"
-        aria-pressed={play.is_hurrying}
-        on.click={play.toggle_hurry()}
+        aria-pressed={clock.is_hurrying}
+        on.click={clock.toggle_hurry()}
       >
         <Icon name={icons.fast_forward}/>"Hurry"
       </button>
-      if play.can_stop {
+      if openings.can_stop_replay {
         <button
           autofocus
           data-tip="Leave the replay"
           data-tip-keys="Esc"
-          on.click={play.stop_replay()}
+          on.click={openings.stop_replay()}
         >
           <Icon name={icons.square}/>"Stop"
         </button>
@@ -44,8 +46,8 @@ pub view Launcher() {
         class="clear"
         data-tip="Take the fallen pins out of the house"
         data-tip-keys="C"
-        disabled={not play.can_clear}
-        on.click={play.clear_away()}
+        disabled={not controls.can_clear}
+        on.click={controls.clear_away()}
       >
         "Clear away"
       </button>
@@ -58,14 +60,14 @@ view TipChoice() {
     for tip in Tip.all {
       <button
         class="tip-{tip.name}"
-        aria-pressed={tip == play.launch.tip}
-        on.click={play.choose_tip(tip)}
+        aria-pressed={tip == controls.launch.tip}
+        on.click={controls.choose_tip(tip)}
       >
         <TipPicture tip={tip}/>
         {words.tip_name(tip)}
       </button>
     }
-    <small>{words.tip_habits(play.launch.tip)}</small>
+    <small>{words.tip_habits(controls.launch.tip)}</small>
   </div>
 }
 
@@ -85,12 +87,12 @@ view TipPicture(tip: Tip) {
 view SpinChoice() {
   <div class="choice" role="group" aria-label="Spin">
     for spin in Spin.all {
-      <button aria-pressed={spin == play.launch.spin} on.click={play.choose_spin(spin)}>
+      <button aria-pressed={spin == controls.launch.spin} on.click={controls.choose_spin(spin)}>
         <Icon name={if spin == :clockwise { icons.rotate_cw } else { icons.rotate_ccw }}/>
         {words.spin_name(spin)}
       </button>
     }
-    <small>{words.spin_habits(play.launch.spin)}</small>
+    <small>{words.spin_habits(controls.launch.spin)}</small>
   </div>
 }
 
@@ -105,14 +107,14 @@ view Sliders() {
     <input
       type="range"
       aria-label="Aim"
-      aria-valuetext={words.aim(play.launch.aim)}
+      aria-valuetext={words.aim(controls.launch.aim)}
       min={-widest_aim}
       max={widest_aim}
-      value={play.launch.aim}
-      on.input={play.choose_aim(value)}
+      value={controls.launch.aim}
+      on.input={controls.choose_aim(value)}
       on.keydown={keep_arrows(event)}
     />
-    <span class="reading">{words.aim(play.launch.aim)}</span>
+    <span class="reading">{words.aim(controls.launch.aim)}</span>
   </label>
   <label class="slider">
     <span>"Throw"</span>
@@ -121,10 +123,10 @@ view Sliders() {
       aria-label="Throw"
       min="1"
       max={hardest_throw}
-      value={play.launch.throw}
-      on.input={play.choose_throw(value)}
+      value={controls.launch.throw}
+      on.input={controls.choose_throw(value)}
       on.keydown={keep_arrows(event)}
     />
-    <span class="reading">"{play.launch.throw} of {hardest_throw}"</span>
+    <span class="reading">"{controls.launch.throw} of {hardest_throw}"</span>
   </label>
 }

@@ -2,7 +2,7 @@
 import browser
 import icons { Icon }
 import ../links { Copier }
-import ../play
+import ../openings
 import ../rules/game { visits_in_a_game }
 import ../rules/itinerary { Itinerary }
 
@@ -18,14 +18,14 @@ pub view Offers(itinerary: Itinerary) {
   }
 
   <div class="offers">
-    <button on.click={play.start(:replay(itinerary))}><Icon name={icons.play}/>"Watch"</button>
+    <button on.click={openings.start(:replay(itinerary))}><Icon name={icons.play}/>"Watch"</button>
     <button on.click={copy_link()}><Icon name={icons.link}/>"Copy link"</button>
     <div class="retry">
       <span aria-hidden="true">"Try again from visit"</span>
       for made in 0..visits_in_a_game {
         <button
           aria-label="Try again from visit {made + 1}"
-          on.click={play.start(:retry(itinerary, made))}
+          on.click={openings.start(:retry(itinerary, made))}
         >
           "{made + 1}"
         </button>

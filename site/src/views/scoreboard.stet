@@ -1,3 +1,5 @@
+import ../albums
+import ../controls
 import ../links
 import ../play
 import ../rules/game { visits_in_a_game }
@@ -5,6 +7,12 @@ import ../words
 
 pub view Scoreboard() {
   live visit_number = play.game.visits.size + (if play.phase == :aiming { 1 } else { 0 })
+
+  // The spin that's left in the top, or that the next one will start with.
+  live spin_percent = match play.game.visits.last() {
+    some(visit) if play.phase != :aiming => visit.top.stamina().ceil_div(10)
+    else => controls.launch.top().stamina().ceil_div(10)
+  }
 
   <section class="scoreboard" aria-label="The score">
     if play.game.is_replay() {
@@ -17,13 +25,13 @@ pub view Scoreboard() {
       <div>
         <dt>"Best"</dt>
         <dd class="best">
-          {play.best_in(play.game.house).map(best => words.number(best)) else "–"}
+          {albums.best_in(play.game.house).map(best => words.number(best)) else "–"}
         </dd>
       </div>
       <div><dt>"Visit"</dt><dd class="visit">"{@visit_number} of {visits_in_a_game}"</dd></div>
-      <div><dt>"Spin"</dt><dd class="spin">"{play.spin_percent}%"</dd></div>
+      <div><dt>"Spin"</dt><dd class="spin">"{@spin_percent}%"</dd></div>
     </dl>
-    <div class="gauge" aria-hidden="true"><div style.width="{play.spin_percent}%"></div></div>
+    <div class="gauge" aria-hidden="true"><div style.width="{@spin_percent}%"></div></div>
     <p role="status" class.warning={links.state is :broken}>
       if links.state is :broken {
         "That link doesn't hold a game that can be played, so here's a new one."

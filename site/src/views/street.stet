@@ -1,4 +1,6 @@
 // The choice of house.
+import ../albums
+import ../openings
 import ../play
 import ../rules/houses { House }
 import ../rules/records { stars_for }
@@ -9,10 +11,10 @@ pub view Street() {
     for house in House.all {
       <button
         aria-pressed={house == play.game.house}
-        on.click={if house != play.game.house { play.start_game(house) }}
+        on.click={if house != play.game.house { openings.start_game(house) }}
       >
         <span class="title">{house.title}</span>
-        <Stars count={stars_for(house, play.best_in(house) else 0)}/>
+        <Stars count={stars_for(house, albums.best_in(house) else 0)}/>
       </button>
     }
   </div>

@@ -20,7 +20,7 @@ pub var path: List<Vector> = []
 
 task foresee {
   run while play.phase == :aiming
-  restart on @launch, play.game_number, play.game.visits.size, play.game.clearings
+  restart on @launch, play.game_number, play.game.visits.size, play.game.is_floor_cleared
 
   @path = play.game.foresee(@launch, foreseen_ticks)
 }

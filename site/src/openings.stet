@@ -45,7 +45,9 @@ fn set_up(opening: Opening) {
   play.begin(opening.game(house))
   clock.clear_effects()
   if opening is :replay(_) { sound.switch_on() }
-  if opening is :retry(itinerary, visits_made) { controls.prepare(itinerary.launches[visits_made]) }
+  if opening is :retry(itinerary, visits_made) {
+    controls.prepare(itinerary.legs[visits_made].launch)
+  }
 
   // On a phone, the button that was pressed may be far below the house.
   Window.scroll("html", 0, 0)

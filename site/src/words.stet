@@ -1,7 +1,7 @@
 // How the page puts things into words.
 import ./rules/album { Placing }
 import ./rules/game { Game }
-import ./rules/launch { Launch }
+import ./rules/launch { Leg }
 import ./rules/visit { waking_penalty }
 import ./rules/top { Spin, Tip }
 
@@ -41,9 +41,10 @@ pub fn signed(value: Int) -> Text {
   if value > 0 { "+{value}" } else { number(value) }
 }
 
-pub fn launch_summary(launch: Launch, was_cleared: Bool) -> Text {
+pub fn leg_summary(leg: Leg) -> Text {
+  launch = leg.launch
   spin = spin_name(launch.spin).lower_ascii()
-  floor = if was_cleared { ", floor cleared" } else { "" }
+  floor = if leg.is_after_clearing { ", floor cleared" } else { "" }
   "{tip_name(launch.tip)}, {spin}, {aim(launch.aim).lower_ascii()}, throw {launch.throw}{floor}"
 }
 

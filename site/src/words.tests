@@ -1,3 +1,4 @@
+import ./rules/launch { Launch }
 import ./rules/samples { played }
 
 test "the news says what the last visit did" {

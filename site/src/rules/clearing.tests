@@ -1,6 +1,6 @@
 import ./game { Game }
 import ./houses { House }
-import ./launch { Launch }
+import ./launch { Launch, Leg }
 import ./pins { Rack }
 import ./samples { cleared_game, play_out, played, sample_launches, waking_launch }
 import ./visit { Visit }
@@ -31,7 +31,7 @@ test "clearing takes the lying pins, but only between visits, and changes nothin
   game.clear_away()
   expect census(game) == (11, 0, 7) and not game.can_clear()
   expect game.score() == 70 and game.is_chinchilla_awake() and game.visits == visits
-  expect game.clearings == [false, true, false]
+  expect game.is_floor_cleared and not game.visits[0].leg.is_after_clearing
 }
 
 test "a finished game can't be cleared" {
@@ -74,7 +74,7 @@ test "a visit after a clearing goes as it would in a house that never had those 
   var game = played(house, launches[..1])
   for launch in launches[1..] {
     var bare = Rack(game.rack.pins.filter(pin => not pin.is_down()).map(pin => pin.spot))
-    var model = Visit(launch)
+    var model = Visit(Leg { launch, is_after_clearing: game.rack.has_lying_pins() })
     walls = house.plan().obstacles()
     while not model.is_over() {
       _ = model.step(game.plan, walls, edit bare, game.clock + model.ticks + 1)
@@ -93,7 +93,8 @@ test "a game that's taken up again has the earlier clearings, and leaves the nex
   expect census(Game.after(cleared_game, 1)) == (11, 7, 0)
   game = Game.after(cleared_game, 2)
   expect census(game) == (8, 3, 7) and game.score() == 200 and game.can_clear()
-  expect game.clearings == [false, true, false]
+  expect game.visits.map(visit => visit.leg.is_after_clearing) == [false, true]
+  expect not game.is_floor_cleared
 }
 
 test "a replay shows the lying pins for a while, and then the cleared floor, before it launches" {

@@ -2,8 +2,8 @@
 // the player may clear them away.
 import ./house { Plan, Wall }
 import ./houses { House }
-import ./itinerary { Clearings, Itinerary, no_clearings }
-import ./launch { Launch }
+import ./itinerary { Itinerary }
+import ./launch { Launch, Leg }
 import ./motion { ticks_per_second }
 import ./pins { Rack }
 import ./vector { Vector }
@@ -22,64 +22,93 @@ pub type Game {
   walls: List<Wall>,
   pub readonly rack: Rack,
   pub readonly visits: List<Visit> = [],
-  pub readonly clearings: Clearings = no_clearings,
   pub readonly clock: Int = 0,
   pub readonly is_handed_in: Bool = false,
+
+  // Whether the floor has been cleared for the next visit, whose leg will then say so.
+  pub readonly is_floor_cleared: Bool = false,
 
   // What a replay plays. The player's own game has none.
   pub readonly script: Itinerary? = none,
 }
+  // --- The setting ---
+  // A game is played in one house from start to end, among the same walls.
+  claim every method {
+    @house == old @house and identical(@plan, old @plan) and identical(@walls, old @walls)
+  }
+  //
+  // --- The visits ---
+  // There are at most three.
   claim @visits.size <= visits_in_a_game
   // Only one top spins at a time.
   claim every i in 1..@visits.size { @visits[i - 1].is_over() }
+  // No visit is taken back, and nothing reopens or rewrites one that has ended.
+  claim every method {
+    @visits.size >= old @visits.size and every i, visit in old @visits {
+      if visit.is_over() { identical(@visits[i], visit) }
+    }
+  }
+  // Even while its top spins, a visit keeps the launch and the clearing that it began with.
+  claim every method {
+    every i, visit in old @visits { @visits[i].leg == visit.leg }
+  }
+  //
+  // --- The pins ---
   // Between visits every pin is still, so a top finds nothing on the move when it's launched.
   claim if @visits.all(visit => visit.is_over()) { @rack.pins.all(pin => pin.is_still()) }
   // The visits' own lists of pins add up to just what has been toppled.
   claim @visits.sum(visit => visit.fallen.sum()) == @rack.points
-  // Only a finished game is handed in, and it then stays so.
-  claim if @is_handed_in {
-    @visits.size == visits_in_a_game and @visits.all(visit => visit.is_over())
-  }
-  // A replay makes just the launches of its script, and is never handed in.
-  claim if @script is some(script) {
-    script.house == @house
-      and not @is_handed_in
-      and every i, visit in @visits { visit.launch == script.launches[i] }
-  }
-  // It clears the floor only where its script does.
-  claim if @script is some(script) {
-    every i, is_cleared in @clearings { script.clearings[i] or not is_cleared }
-  }
-  claim every method { @script == old @script }
+  //
+  // --- Clearing ---
+  // Only the player or a script clears the floor, so launching and spinning never do.
   claim every method except [clear_away, follow_script, clear_floor] {
-    @clearings == old @clearings
+    @clearing_count() == old @clearing_count()
   }
-  claim every method except [hand_in] { @is_handed_in == old @is_handed_in }
-  claim every method {
-    identical(@plan, old @plan) and identical(@walls, old @walls)
+  // A clearing comes between two visits, and leaves no pin lying for the next.
+  claim if @is_floor_cleared {
+    @visits.size < visits_in_a_game
+      and @visits.all(visit => visit.is_over())
+      and not @rack.has_lying_pins()
   }
-  // Nothing reopens or rewrites a visit that has ended.
-  claim every method {
-    @house == old @house and @visits.size >= old @visits.size and every i, visit in old @visits {
-      if visit.is_over() { identical(@visits[i], visit) }
-    }
-  }
-  claim every method {
-    every i in 0..(old @visits.size) { @clearings[i] == (old @clearings)[i] }
-  }
-  // A clearing that no visit has yet followed is the next one's, and has left no pin lying.
-  claim every i in @visits.size..visits_in_a_game {
-    if @clearings[i] {
-      i == @visits.size and @visits.all(visit => visit.is_over()) and not @rack.has_lying_pins()
-    }
-  }
-  // No pin leaves the house unless a clearing is on record, and none comes back.
-  claim if not @clearings.has(true) { not @rack.pins.any(pin => pin.is_cleared()) }
+  // No pin leaves the house unless a clearing is on record.
+  claim if @clearing_count() == 0 { not @rack.pins.any(pin => pin.is_cleared()) }
+  // None comes back.
   claim every method {
     every i, pin in old @rack.pins {
       if pin.is_cleared() { @rack.pins[i].is_cleared() }
     }
   }
+  //
+  // --- Replays ---
+  // A replay never turns into the player's own game, or into another replay.
+  claim every method { @script == old @script }
+  // It makes just the launches and clearings of its script, and is never handed in.
+  claim if @script is some(script) {
+    script.house == @house
+      and not @is_handed_in
+      and every i, visit in @visits { keeps_to(visit.leg, script.legs[i]) }
+  }
+  // That goes for a clearing whose launch is still to come, too.
+  claim if @script is some(script) and @is_floor_cleared {
+    script.legs[@visits.size].is_after_clearing
+  }
+  //
+  // --- Handing in ---
+  // Only a finished game is handed in, so an unfinished one never counts.
+  claim if @is_handed_in {
+    @visits.size == visits_in_a_game and @visits.all(visit => visit.is_over())
+  }
+  // Nothing else sets or resets that, so a game can't count twice.
+  claim every method except [hand_in] { @is_handed_in == old @is_handed_in }
+
+spec fn Game.clearing_count(self) -> Int {
+  @visits.count(visit => visit.leg.is_after_clearing) + (if @is_floor_cleared { 1 } else { 0 })
+}
+
+// A leg goes as it was planned, except that no clearing is made where no pin is lying.
+spec fn keeps_to(made: Leg, planned: Leg) -> Bool {
+  made.launch == planned.launch and (planned.is_after_clearing or not made.is_after_clearing)
+}
 
 pub fn Game.new(house: House) -> Game {
   claim result.house == house and result.visits.is_empty() and not result.is_handed_in
@@ -107,24 +136,22 @@ pub fn Game.after(itinerary: Itinerary, visits_made: Int = visits_in_a_game) -> 
   require 0 <= visits_made <= visits_in_a_game
   claim result.house == itinerary.house and not result.is_replay() and not result.is_handed_in
   claim result.visits.size == visits_made and result.visits.all(visit => visit.is_over())
-  claim every i in 0..visits_made { result.visits[i].launch == itinerary.launches[i] }
-  claim every i, is_cleared in result.clearings {
-    if is_cleared { i < visits_made and itinerary.clearings[i] }
-  }
+  claim every i, visit in result.visits { keeps_to(visit.leg, itinerary.legs[i]) }
+  claim not result.is_floor_cleared
 
+  // A launch that came after a clearing finds no pin lying.
   claim before Game.launch(game, _) {
-    if itinerary.clearings[game.visits.size] { not game.rack.has_lying_pins() }
+    if itinerary.legs[game.visits.size].is_after_clearing { not game.rack.has_lying_pins() }
   }
 
   var game = Game(itinerary.house)
   for made in 0..visits_made {
-    invariant game.visits.size == made and game.phase() != :spinning
-    invariant every i, is_cleared in game.clearings {
-      if is_cleared { i < made and itinerary.clearings[i] }
-    }
+    invariant game.visits.size == made and game.phase() != :spinning and not game.is_floor_cleared
+    invariant every i, visit in game.visits { keeps_to(visit.leg, itinerary.legs[i]) }
 
-    if itinerary.clearings[made] { game.clear_away() }
-    game.launch(itinerary.launches[made])
+    leg = itinerary.legs[made]
+    if leg.is_after_clearing { game.clear_away() }
+    game.launch(leg.launch)
     while game.phase() == :spinning { _ = game.step() }
   }
 
@@ -133,7 +160,8 @@ pub fn Game.after(itinerary: Itinerary, visits_made: Int = visits_in_a_game) -> 
 
 // Only playing it can tell whether each of its clearings has a pin to clear.
 pub fn can_be_played(itinerary: Itinerary) -> Bool {
-  itinerary.clearings == no_clearings or Game.after(itinerary).clearings == itinerary.clearings
+  not itinerary.legs.any(leg => leg.is_after_clearing)
+    or Game.after(itinerary).itinerary() == itinerary
 }
 
 pub fn Game.phase(self) -> Phase {
@@ -153,17 +181,11 @@ pub fn Game.score(self) -> Int {
 pub fn Game.itinerary(self) -> Itinerary? {
   claim (result is none) == (@visits.size < 3)
   claim if result is some(itinerary) {
-    itinerary.house == @house
-      and itinerary.clearings == @clearings
-      and every i, visit in @visits { itinerary.launches[i] == visit.launch }
+    itinerary.house == @house and every i, visit in @visits { itinerary.legs[i] == visit.leg }
   }
 
   [first, second, third] = @visits else return none
-  Itinerary {
-    house: @house,
-    launches: [first.launch, second.launch, third.launch],
-    clearings: @clearings,
-  }
+  Itinerary { house: @house, legs: [first.leg, second.leg, third.leg] }
 }
 
 // Once she's woken, she stays up until the next launch.
@@ -185,12 +207,21 @@ pub fn Game.launch(edit self, launch: Launch) {
   // The new top is the one that the launch gives, so it has the chosen tip and spin.
   claim if old @awaits_player() {
     visit = @visits[@visits.size - 1]
-    visit.launch == launch and identical(visit.top, launch.top())
+    visit.leg == Leg { launch, is_after_clearing: old @is_floor_cleared }
+      and identical(visit.top, launch.top())
   }
 
   claim identical(@rack, old @rack)
 
-  if @awaits_player() { @visits.push(Visit(launch)) }
+  if @awaits_player() { @send_top(launch) }
+}
+
+fn Game.send_top(edit self, launch: Launch) {
+  require @phase() == :aiming
+  proved require if @script is some(script) { launch == script.legs[@visits.size].launch }
+
+  @visits.push(Visit(Leg { launch, is_after_clearing: @is_floor_cleared }))
+  @is_floor_cleared = false
 }
 
 pub fn Game.can_clear(self) -> Bool {
@@ -201,11 +232,11 @@ pub fn Game.can_clear(self) -> Bool {
 
 pub fn Game.clear_away(edit self) {
   claim if not old @can_clear() { identical(self, old self) }
-  claim if old @can_clear() { @clearings[@visits.size] and not @rack.has_lying_pins() }
+  claim if old @can_clear() { @is_floor_cleared and not @rack.has_lying_pins() }
 
   // It's free, and leaves the standing pins, the trails and the chinchilla as they were.
   claim @score() == old @score()
-  claim identical(self, Game { ..old self, rack: @rack, clearings: @clearings })
+  claim identical(self, Game { ..old self, rack: @rack, is_floor_cleared: @is_floor_cleared })
   claim every i, pin in old @rack.pins {
     if pin.is_down() { @rack.pins[i].is_down() } else { identical(@rack.pins[i], pin) }
   }
@@ -215,36 +246,36 @@ pub fn Game.clear_away(edit self) {
 
 fn Game.clear_floor(edit self) {
   require @phase() == :aiming
-  proved require if @script is some(script) { script.clearings[@visits.size] }
+  proved require if @script is some(script) { script.legs[@visits.size].is_after_clearing }
 
   if not @rack.has_lying_pins() { return }
   @rack.clear_away()
-  @clearings[@visits.size] = true
+  @is_floor_cleared = true
 }
 
 // In a replay, the launch that's coming, or that of the top that's out.
 pub fn Game.scripted_launch(self) -> Launch? {
   script = try @script
-  script.launches[if @phase() == :aiming { @visits.size } else { @visits.size - 1 }]
+  script.legs[if @phase() == :aiming { @visits.size } else { @visits.size - 1 }].launch
 }
 
 // Makes a replay's next clearing or launch, if it has paused for long enough.
 pub fn Game.follow_script(edit self) {
   claim if not @is_replay() { identical(self, old self) }
-  claim if @clearings == old @clearings { identical(@rack, old @rack) }
+  claim if @clearing_count() == old @clearing_count() { identical(@rack, old @rack) }
   claim @score() == old @score()
 
   // A launch that came after a clearing finds no pin lying.
   claim if @script is some(script) and @visits.size > old @visits.size {
-    if script.clearings[old @visits.size] { not @rack.has_lying_pins() }
+    if script.legs[old @visits.size].is_after_clearing { not @rack.has_lying_pins() }
   }
 
   script = @script else return
   if @phase() != :aiming { return }
   paused = @clock - (@visits.last()?.last_tick else 0)
-  (clears, launch) = (script.clearings[@visits.size], script.launches[@visits.size])
-  if clears and paused >= pause_ticks / 2 { @clear_floor() }
-  if paused >= pause_ticks { @visits.push(Visit(launch)) }
+  leg = script.legs[@visits.size]
+  if leg.is_after_clearing and paused >= pause_ticks / 2 { @clear_floor() }
+  if paused >= pause_ticks { @send_top(leg.launch) }
 }
 
 pub fn Game.step(edit self) -> List<Event> {
@@ -302,7 +333,7 @@ pub fn FinalScore.open(take self) -> (Itinerary, Int) {
 
 // Where a top would go in its first `ticks`, if it were launched now.
 pub fn Game.foresee(self, launch: Launch, ticks: Int) -> List<Vector> {
-  var visit = Visit(launch), rack = copy @rack
+  var visit = Visit(Leg { launch }), rack = copy @rack
   while visit.ticks < ticks and not visit.is_over() {
     _ = visit.step(@plan, @walls, edit rack, @clock)
   }

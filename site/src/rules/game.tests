@@ -186,8 +186,8 @@ test "a game that's played at once goes as it does by hand, however long the pla
   var by_hand = Game(itinerary.house)
   for i, idle_ticks in pauses {
     for _ in 0..idle_ticks { _ = by_hand.step() }
-    if itinerary.clearings[i] { by_hand.clear_away() }
-    _ = play_out(edit by_hand, itinerary.launches[i])
+    if itinerary.legs[i].is_after_clearing { by_hand.clear_away() }
+    _ = play_out(edit by_hand, itinerary.legs[i].launch)
   }
 
   at_once = Game.after(itinerary)
@@ -213,16 +213,15 @@ test "a replay plays its script by itself, takes no other launch or clearing, an
   }
 
   var by_hand = Game(script.house)
-  var clearings = no_clearings
-  for i, launch in script.launches {
+  var made = script
+  for edit leg in made.legs {
     // A generated script may ask for a clearing where there's nothing to clear.
-    clearings[i] = script.clearings[i] and by_hand.rack.has_lying_pins()
-    if clearings[i] { by_hand.clear_away() }
-    _ = play_out(edit by_hand, launch)
+    leg.is_after_clearing = leg.is_after_clearing and by_hand.rack.has_lying_pins()
+    if leg.is_after_clearing { by_hand.clear_away() }
+    _ = play_out(edit by_hand, leg.launch)
   }
 
-  expect replay.itinerary() == Itinerary { ..script, clearings }
-    and replay.score() == by_hand.score()
+  expect replay.itinerary() == made and replay.score() == by_hand.score()
   expect replay.visits.map(visit => visit.trail) == by_hand.visits.map(visit => visit.trail)
   if replay.hand_in() is some(final) { panic("it handed in {final.open().1}") }
 }

@@ -13,6 +13,9 @@ pub type Throw = Int where 1 <= it <= hardest_throw
 
 pub data Launch { tip: Tip = :bead, spin: Spin = :clockwise, aim: Aim = 0, throw: Throw = 5 }
 
+// One visit's share of a game: its launch, and whether the floor was cleared just before that.
+pub data Leg { launch: Launch, is_after_clearing: Bool = false }
+
 pub fn Launch.direction(self) -> Vector { from_angle(F64(@aim - 90).to_radians()) }
 
 pub fn Launch.top(self) -> Top {

@@ -2,7 +2,7 @@
 import ./game { Game }
 import ./houses { House }
 import ./itinerary { Itinerary }
-import ./launch { Launch }
+import ./launch { Launch, Leg }
 import ./visit { Event }
 
 // Plays a visit to its end, as a player would. `Game.after` is checked against this, so neither
@@ -26,7 +26,8 @@ pub fn game_of(
   house: House = :cottage,
   cleared: [Bool; 3] = [false; 3],
 ) -> Itinerary {
-  Itinerary { house, launches, clearings: cleared }
+  legs = [0, 1, 2].map(i => Leg { launch: launches[i], is_after_clearing: cleared[i] })
+  Itinerary { house, legs: [legs[0], legs[1], legs[2]] }
 }
 
 // A whole game in the cottage. It leaves three pins standing, worth 10, 50 and 100, out of 370 in

@@ -1,6 +1,6 @@
 // One turn: a top's wander through a house, from the doorstep until its rim touches the floor.
 import ./house { Plan, Wall, basket_radius, doorstep, find_contact }
-import ./launch { Launch }
+import ./launch { Leg }
 import ./motion { Normal, Velocity, tick_seconds, ticks_per_second }
 import ./pins { Pin, Rack, lying_radius }
 import ./top { Top, full_energy, leans_further_as_it_tires, least_wear, rim_height, rim_radius }
@@ -16,7 +16,7 @@ pub type Event =
   | rim_down
 
 pub type Visit {
-  pub readonly launch: Launch,
+  pub readonly leg: Leg,
   pub readonly top: Top,
   pub readonly position: Vector = doorstep,
 
@@ -44,13 +44,13 @@ pub type Visit {
   // Every tick has cost some spin, so no visit lasts longer than a minute.
   claim @top.spin_energy + @ticks * least_wear <= full_energy
   claim 0 <= @ticks <= 60 * ticks_per_second
-  claim @top.spin == @launch.spin
+  claim @top.spin == @leg.launch.spin
 
-pub fn Visit.new(launch: Launch) -> Visit {
+pub fn Visit.new(leg: Leg) -> Visit {
   claim not result.is_over() and result.fallen.is_empty() and not result.woke_chinchilla
-  claim result.launch == launch and identical(result.top, launch.top())
+  claim result.leg == leg and identical(result.top, leg.launch.top())
 
-  Visit { launch, top: launch.top() }
+  Visit { leg, top: leg.launch.top() }
 }
 
 pub fn Visit.is_over(self) -> Bool {

@@ -1,5 +1,6 @@
 import ./house { Room, Spot, depth, width }
 import ./houses { House }
+import ./launch { Launch }
 import ./top { Spin }
 import ./vector { at }
 
@@ -11,9 +12,11 @@ fn barn(spots: List<Spot>, basket: Vector = far_corner) -> Plan {
   Plan { rooms: [room], doors: [], furniture: [], spots, basket }
 }
 
+fn launched(launch: Launch) -> Visit { Visit(Leg { launch }) }
+
 fn play(plan: Plan, launch: Launch, ticks: Int) -> (Visit, List<Event>) {
   walls = plan.obstacles()
-  var visit = Visit(launch), rack = Rack(plan.spots), events = List<Event>()
+  var visit = launched(launch), rack = Rack(plan.spots), events = List<Event>()
   while visit.ticks < ticks and not visit.is_over() {
     events.append(visit.step(plan, walls, edit rack, visit.ticks))
   }
@@ -36,7 +39,7 @@ test "a pin in the top's way falls and counts, and one beside it doesn't" {
 
 test "a pin falls if the rim just reaches it, from any side, and not if it just misses" {
   (gap, fallen) = each((28.9, 1), (29.1, 0))
-  center = Visit(straight_ahead).rolled().position
+  center = launched(straight_ahead).rolled().position
   for degrees in 0..360 by 15 {
     position = center + from_angle(F64(degrees).to_radians()) * gap
     (visit, _) = play(barn([Spot { position, value: 5 }]), straight_ahead, 1)
@@ -82,7 +85,7 @@ fn hears_pin(gap: F64, speed: F64) -> Bool {
   basket = at(200.0, 200.0)
   plan = barn([Spot { position: basket + at(0.0, 55.0 + gap), value: 5 }], basket)
   walls = plan.obstacles()
-  var rack = Rack(plan.spots), visit = Visit(straight_ahead)
+  var rack = Rack(plan.spots), visit = launched(straight_ahead)
   _ = rack.knock(0, at(0.0, -speed), 0)
   for tick in 0..12 { _ = visit.step(plan, walls, edit rack, tick) }
   visit.woke_chinchilla
@@ -109,7 +112,7 @@ test "a pin that lies against something harms it only by setting off toward it" 
       start = middle - from_angle(F64(bearing).to_radians()) * reach
       plan =
         barn([Spot { position: start, value: 5 }, Spot { position: target, value: 25 }], basket)
-      var rack = Rack(plan.spots), visit = Visit(straight_ahead)
+      var rack = Rack(plan.spots), visit = launched(straight_ahead)
       _ = rack.knock(0, from_angle(F64(bearing + turn).to_radians()) * 60.0, 0)
       for tick in 0..3 { _ = visit.step(plan, plan.obstacles(), edit rack, tick) }
       expect visit.points() == (if turn < 90 or turn > 270 { points } else { 0 })
@@ -124,7 +127,7 @@ test "a later top sweeps a halted pin aside, and answers for what that topples o
     basket,
   )
 
-  var rack = Rack(plan.spots), visit = Visit(straight_ahead)
+  var rack = Rack(plan.spots), visit = launched(straight_ahead)
   _ = rack.knock(0, at(300.0, 0.0), 0)
   rack.halt()
   for tick in 0..23 { _ = visit.step(plan, plan.obstacles(), edit rack, tick) }
@@ -136,10 +139,10 @@ test "a later top sweeps a halted pin aside, and answers for what that topples o
 
 test "a pin that the top sweeps away from her basket leaves her asleep" {
   // The top clears the basket by a millimeter, and finds the pin lying against it just ahead.
-  center = Visit(straight_ahead).rolled().position
+  center = launched(straight_ahead).rolled().position
   plan =
     barn([Spot { position: center + at(14.0, -28.5), value: 5 }], basket: center + at(61.0, 0.0))
-  var rack = Rack(plan.spots), visit = Visit(straight_ahead)
+  var rack = Rack(plan.spots), visit = launched(straight_ahead)
   _ = rack.knock(0, Vector {}, 0)
   for tick in 0..20 { _ = visit.step(plan, plan.obstacles(), edit rack, tick) }
   expect rack.pins[0].position().distance_to(plan.basket) > 65.0
@@ -199,7 +202,8 @@ fn expect_kicks(walls: [Wall], was_clear: Bool, rolled: Visit, visit: Visit, eve
     if brushes == 1 and kicks.size == 1 and visit.is_over() { continue }
 
     // A clockwise wheel rolls to the right along a wall that faces up the screen.
-    rolls = at(-outward.y, outward.x) * (if visit.launch.spin == :clockwise { 1.0 } else { -1.0 })
+    rolls =
+      at(-outward.y, outward.x) * (if visit.leg.launch.spin == :clockwise { 1.0 } else { -1.0 })
     kick = kicks.get(brushes) else panic("a wall gave no kick")
     expect kick.dot(rolls) > 0.99
     velocity += outward * (max(approach, 0.0) * F64(100 + visit.top.tip.bounce) / 100.0)
@@ -258,7 +262,7 @@ test "a top that touches something round is kicked and pays, at whatever point i
 fn expect_every_kick(house: House, launch: Launch) {
   plan = house.plan()
   walls = plan.obstacles()
-  var visit = Visit(launch), rack = Rack(plan.spots), was_clear = true
+  var visit = launched(launch), rack = Rack(plan.spots), was_clear = true
   while not visit.is_over() {
     rolled = visit.rolled()
     events = visit.step(plan, walls, edit rack, visit.ticks)
@@ -291,7 +295,7 @@ fn swings(path: [Vector], spacing: Int) -> List<F64> {
 
 test "on an open floor, the top's path and its trail wobble ever more widely" (launch: Launch) {
   plan = barn([], basket: at(1e6, 1e6))
-  var visit = Visit(launch), rack = Rack([]), path: List<Vector> = [doorstep]
+  var visit = launched(launch), rack = Rack([]), path: List<Vector> = [doorstep]
   while not visit.is_over() {
     _ = visit.step(plan, [], edit rack, visit.ticks)
     path.push(visit.position)

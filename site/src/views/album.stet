@@ -49,8 +49,8 @@ view Kept(place: Int, entry: Entry) {
       <Stars count={stars_for(entry.itinerary.house, entry.score)}/>
     </h3>
     <dl>
-      for i, launch in entry.itinerary.launches key i {
-        <dt>{words.launch_summary(launch, entry.itinerary.clearings[i])}</dt>
+      for i, leg in entry.itinerary.legs key i {
+        <dt>{words.leg_summary(leg)}</dt>
         <dd>{words.signed(entry.points[i])}</dd>
       }
     </dl>

@@ -17,17 +17,17 @@ pub view GuestBook() {
     }
     <ol>
       for i, visit in play.game.visits key i {
-        <Entry visit={visit} was_cleared={play.game.clearings[i]}/>
+        <Entry visit={visit}/>
       }
     </ol>
   </section>
 }
 
-view Entry(visit: Visit, was_cleared: Bool) {
+view Entry(visit: Visit) {
   <li>
     <strong class="rooms">{visit.rooms.join(", ")}</strong>
     <strong class="points" class.loss={visit.points() < 0}>{words.signed(visit.points())}</strong>
-    <small class="launch">{words.launch_summary(visit.launch, was_cleared)}</small>
+    <small class="launch">{words.leg_summary(visit.leg)}</small>
     <div class="tally">
       for i, value in visit.fallen key i {
         <span class.loss={value < 0}>{words.signed(value)}</span>

@@ -13,6 +13,11 @@ const friction = 420.0
 // A skidding pin that's slower than this can't knock another down, or wake anyone.
 const harmless_speed = 45.0
 
+// A skidding pin reaches this much further than its radius. Its place is looked at only once in a
+// tick, so without this it could graze something between two looks, and do no harm. Saved games
+// and links are scored by playing them, so their scores depend on this figure too.
+const skid_margin = 0.5
+
 // A pin that has been knocked down. `heading` is the angle at which it lies.
 pub data Fall { tick: Int, position: Vector, velocity: Vector, heading: F64 }
 
@@ -162,7 +167,7 @@ pub fn Pin.radius(self) -> F64 {
 // Whether the next tick will carry this pin into something round, fast enough to matter. It has to
 // be asked beforehand, since a bounce or the top may change the pin's course within that tick.
 pub fn Pin.is_about_to_crash_into(self, center: Vector, radius: F64) -> Bool {
-  claim if @is_still() or @is_cleared() { not result }
+  // The figures are spelled out so that a slip in a constant can't change the claim too.
   claim result
     == (@is_heading_for(center)
       and @state is :lying(fall)
@@ -174,7 +179,14 @@ pub fn Pin.is_about_to_crash_into(self, center: Vector, radius: F64) -> Bool {
   if not is_approaching { return false }
   next = fall.slid()
   next.velocity.length() > harmless_speed
-    and next.position.distance_to(center) < radius + lying_radius + 0.5
+    and next.position.distance_to(center) < radius + lying_radius + skid_margin
+}
+
+// Nothing is put down to a pin that's cleared, at rest or on its way elsewhere, however near it is.
+pub proof fn only_an_oncoming_pin_crashes(pin: Pin, center: Vector, radius: F64) {
+  claim if pin.is_about_to_crash_into(center, radius) {
+    pin.is_heading_for(center) and not pin.is_still() and not pin.is_cleared()
+  }
 }
 
 // The velocity that a skidding pin is about to give to `target`, if that's standing in its way.

@@ -6,6 +6,8 @@ import ./pins { Pin, Rack, lying_radius }
 import ./top { Top, full_energy, leans_further_as_it_tires, least_wear, rim_height, rim_radius }
 import ./vector { Vector, from_angle }
 
+part visit_model
+
 pub const waking_penalty = 50
 
 // What there is to see and hear. A kick's `push` is the velocity that it added.
@@ -72,7 +74,8 @@ pub fn Visit.tip_position(self) -> Vector {
   @position - from_angle(@wobble) * (F64(rim_height) * @tilt().sin())
 }
 
-// Plays one tick. `clock` is the game's own count of them, by which falls are dated.
+// Plays one tick: the top rolls on, the fallen pins skid, and the top meets any pins and then any
+// walls. `clock` is the game's own count of them, by which falls are dated.
 pub fn Visit.step(
   edit self,
   plan: Plan,
@@ -81,63 +84,31 @@ pub fn Visit.step(
   clock: Int,
 ) -> List<Event> {
   require not @is_over()
+
+  // The top tires, and each pin that falls counts once.
   claim @ticks == old @ticks + 1 and @top.energy() < old @top.energy()
   claim @top.spin_energy < old @top.spin_energy and @top.lean() >= old @top.lean()
   claim rack.follows(old rack)
   claim @fallen.sum() - (old @fallen).sum() == rack.points - old rack.points
 
-  // A pin has to be set going before it moves.
-  claim every i, pin in old rack.pins {
-    if pin.is_still() { identical(rack.pins[i].position(), pin.position()) }
-  }
-
-  // The top ends the tick with the kick of each wall that it ran into, and with no other. Toppling
-  // a pin would deflect it too, but no pin stands that near a wall.
+  // Whatever is touched answers as visit_model.stet says, and nothing else does.
   spec rolled = (old self).rolled()
-  claim if not (old rack).pins.any(pin => rolled.course().topples(pin)) {
-    identical(@course(), rolled.course().after_walls(walls))
-  }
-
-  // No brush is free: an upright top that comes up against a wall pays for a kick at once.
-  claim @is_brushing == (find_contact(walls, rolled.position, 20.0) is not none)
-  claim if @is_brushing and not old @is_brushing and not rolled.is_over() {
-    @top.spin_energy < rolled.top.spin_energy
-  }
-
-  // A pin falls if the top touches it or another crashes into it, and otherwise it stands.
-  claim every i, pin in old rack.pins {
-    rack.pins[i].is_down()
-      == (pin.is_down()
-        or rolled.course().topples(pin)
-        or (old rack).pins.any(other => other.is_about_to_crash_into(pin.spot.position, 9.0)))
-  }
-
-  // She wakes if the top reaches her basket, by itself or pushed by a wall, or a pin crashes into
-  // it. Otherwise she sleeps on.
-  spec top_bumps = is_at_basket(rolled.position, plan.basket)
-    or is_pushed_into_basket(rolled.position, plan.basket, walls)
-  claim @woke_chinchilla
-    == (old @woke_chinchilla
-      or top_bumps
-      or (old rack).pins.any(pin => pin.is_about_to_crash_into(plan.basket, 40.0)))
-
-  // Nothing is put down to a pin that's at rest or on its way elsewhere, however near it lies.
-  claim every i, pin in old rack.pins {
-    if rack.pins[i].is_down() and not pin.is_down() and not rolled.course().topples(pin) {
-      (old rack).pins.any(other => other.is_heading_for(pin.spot.position))
-    }
-  }
-
-  claim if @woke_chinchilla and not old @woke_chinchilla {
-    top_bumps or (old rack).pins.any(pin => pin.is_heading_for(plan.basket))
-  }
+  claim still_pins_stay(old rack, rack)
+  claim pins_fall_when_hit(old rack, rack, rolled)
+  claim walls_kick(rolled, self, old rack, walls)
+  claim brush_is_noticed(rolled, self, walls)
+  claim brush_is_paid_for(old self, rolled, self)
+  claim bumps_wake_her(old self, rolled, self, old rack, plan.basket, walls)
 
   var events = List<Event>()
   @roll()
   @last_tick = clock
+
+  // A pin's crash is judged before it moves, since a wall or the top may then turn it.
   @listen_at(plan.basket, rack, edit events)
   crashes = rack.pins.map(pin => rack.coming_crash(pin))
   rack.skid(walls)
+
   @meet_pins(edit rack, crashes, clock, edit events)
   @brush_walls(walls, plan.basket, edit events)
   @leave_trail(plan)
@@ -227,24 +198,26 @@ fn Visit.meet_pin(
   clock: Int,
   edit events: List<Event>,
 ) {
+  // The pin falls just if the top or another pin hits it, and only the top's own hit turns the top.
+  spec met = (old rack).pins[index]
+  claim rack.pins[index].is_down()
+    == (met.is_down() or (old @course()).topples(met) or crash is not none)
+  claim if not (old @course()).topples(met) { identical(@top, old @top) }
+
   // A pin that's lying down is only ever set going by the top's own rim.
   claim every i, pin in old rack.pins {
     gap = (pin.position() - @position).length()
     if pin.is_down() and gap >= F64(rim_radius) + lying_radius { identical(rack.pins[i], pin) }
   }
 
-  claim identical(self, Visit { ..old self, top: @top, fallen: @fallen })
-  claim identical(rack.pins[index].position(), (old rack).pins[index].position())
-  claim if not (old @course()).topples((old rack).pins[index]) { identical(@top, old @top) }
+  // It doesn't move until the next tick, and nothing else changes.
+  claim identical(rack.pins[index].position(), met.position())
   claim every i, pin in old rack.pins { i == index or identical(rack.pins[i], pin) }
-  spec met = (old rack).pins[index]
-  claim rack.pins[index].is_down()
-    == (met.is_down() or (old @course()).topples(met) or crash is not none)
+  claim identical(self, Visit { ..old self, top: @top, fallen: @fallen })
 
   pin = rack.pins[index]
   (spot, away) = (pin.spot, pin.position() - @position)
   is_touching = away.length() < F64(rim_radius) + pin.radius()
-  prove F64(rim_radius) + 9.0 == 29.0 and F64(rim_radius) + 15.0 == 35.0
   if pin.is_down() and not is_touching { return }
   push = if is_touching { @shove(away.direction()) } else { crash else return }
   if not rack.knock(index, push, clock) { return }
@@ -324,57 +297,4 @@ fn Visit.leave_trail(edit self, plan: Plan) {
   if @ticks % 2 == 0 or @is_over() { @trail.push(@tip_position()) }
   room = plan.room_at(@position) else return
   if not @rooms.has(room.name) { @rooms.push(room.name) }
-}
-
-// The rest is only for claims and tests, which measure a tick against it.
-
-// Where a tick would leave the top, if it met nothing.
-fn Visit.rolled(self) -> Visit {
-  require not @is_over()
-
-  var visit = Visit { ..self, trail: [] }
-  visit.roll()
-  visit
-}
-
-// A top, where it is, and whether it's in the middle of a brush with a wall.
-data Course { top: Top, position: Vector, is_brushing: Bool }
-
-fn Visit.course(self) -> Course {
-  Course { top: @top, position: @position, is_brushing: @is_brushing }
-}
-
-// The rim's 20 mm reach a standing pin's 9.
-spec fn Course.topples(self, pin: Pin) -> Bool {
-  not pin.is_down() and (pin.spot.position - @position).length() < 29.0
-}
-
-fn Course.after_walls(self, walls: [Wall]) -> Course {
-  if find_contact(walls, @position, 20.0) is none { return Course { ..self, is_brushing: false } }
-  @after_wall(walls).after_wall(walls)
-}
-
-// A wall pushes the top out of itself. While the top is upright, it's kicked as a brush begins, and
-// again whenever it presses in.
-fn Course.after_wall(self, walls: [Wall]) -> Course {
-  contact = find_contact(walls, @position, 20.0) else return self
-  normal = Normal.facing(contact.outward)
-  var top = @top
-  if top.is_upright() and (not @is_brushing or top.velocity.approach(normal) > 0) {
-    _ = top.brush_wall(normal)
-  }
-
-  Course { top, position: contact.point + contact.outward * 20.0, is_brushing: true }
-}
-
-// The rim's 20 mm reach the basket's 40.
-spec fn is_at_basket(center: Vector, basket: Vector) -> Bool { center.distance_to(basket) < 60.0 }
-
-// One of the two walls that a top can meet in a tick pushes it into the basket.
-spec fn is_pushed_into_basket(center: Vector, basket: Vector, walls: [Wall]) -> Bool {
-  first = find_contact(walls, center, 20.0) else return false
-  pushed = first.point + first.outward * 20.0
-  if is_at_basket(pushed, basket) { return true }
-  second = find_contact(walls, pushed, 20.0) else return false
-  is_at_basket(second.point + second.outward * 20.0, basket)
 }

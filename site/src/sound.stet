@@ -1,7 +1,7 @@
 // All the sounds are made on the spot, from plain tones.
 import browser
 import storage
-import ./rules/visit { Event }
+import ./rules/visit { Event, faintest_noticed_kick }
 
 live muted = storage.slot("muted", false)
 pub live is_muted = @muted.value
@@ -62,7 +62,7 @@ fn notes_for(event: Event) -> List<Note> {
 
 // A top that's crawling along a wall gets a great many tiny kicks, which would only buzz.
 fn knock(speed: F64) -> List<Note> {
-  if speed < 20.0 { return [] }
+  if speed < faintest_noticed_kick { return [] }
   [Note { pitch: 380.0 + speed, length: 0.07, volume: min(0.05 + speed / 900.0, 0.3), bend: 0.45 }]
 }
 

@@ -3,7 +3,7 @@ import browser
 import ../rules/motion { ticks_per_second }
 import ../rules/top { rim_height }
 import ../rules/vector { Vector, at }
-import ../rules/visit { Event, waking_penalty }
+import ../rules/visit { Event, faintest_noticed_kick, waking_penalty }
 import ../words
 import ./camera { project }
 import ./pen { Pen, label, line }
@@ -34,7 +34,7 @@ pub fn paint_effect(pen: Pen, effect: Effect, basket: Vector, clock: Int) {
 
 // As from a grindstone, the sparks fly the opposite way to the kick, and further for a harder one.
 fn paint_sparks(pen: Pen, point: Vector, push: Vector, progress: F64) {
-  if push.length() < 20.0 { return }
+  if push.length() < faintest_noticed_kick { return }
   reach = push.direction() * -(14.0 + push.length() * 0.22)
   for spread in [-0.35, 0.0, 0.35] {
     flight = reach + reach.turned_right() * spread

@@ -1,5 +1,5 @@
 import random { Rng }
-import test_tabs { BrowserTab, TestColor, wait }
+import test_tabs { BrowserTab, TestColor, css, wait }
 import ../helpers { album_key, choose_house, color_at, open_game, pay_visit, save_games, text_of }
 import ../rules/house { doorstep }
 import ../rules/houses { House }
@@ -35,15 +35,17 @@ fn points_showing(tab: BrowserTab, pin: Pin) -> Int {
   })
 }
 
-// Its colored edge shows all the way round, and so does its knob.
+// Its colored edge shows all the way round, and so does its knob. Its button has the same color.
 fn expect_whole_waiting_top(tab: BrowserTab, tip: Tip) {
-  color = channels(match tip {
+  hex = match tip {
     :needle => "#2f8fe0"
     :bead => "#ea3d31"
     :cork => "#23a862"
-  })
+  }
 
+  color = channels(hex)
   tab.click(words.tip_name(tip))
+  expect tab.attribute(css("[aria-label=Tip] [aria-pressed=true] rect"), "fill") == hex
   wait(250ms)
   edge = List.filled_by(8, i => doorstep + from_angle((F64(i) + 0.5) * pi / 4.0) * 18.8)
   expect edge.count(point => is_color_at(tab, project(point, height: 21.0), color)) == 8

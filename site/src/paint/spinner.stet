@@ -37,9 +37,10 @@ pub fn Pose.during(visit: Visit, clock: Int) -> Pose {
 // Rises from 0 toward 1, and gets most of the way there in `seconds`.
 fn eased(ticks: Int, seconds: F64) -> F64 { 1.0 - (-F64(ticks) * tick_seconds / seconds).exp() }
 
-data Colors { bright: Str, deep: Str }
+// A tip's button has its bright color too.
+pub data Colors { bright: Literal, deep: Literal }
 
-table colors_for(tip: Tip) -> Colors {
+pub table colors_for(tip: Tip) -> Colors {
   :needle => Colors { bright: "#2f8fe0", deep: "#174c85" }
   :bead   => Colors { bright: "#ea3d31", deep: "#8e1c17" }
   :cork   => Colors { bright: "#23a862", deep: "#11603a" }

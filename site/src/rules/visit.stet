@@ -17,6 +17,9 @@ pub type Event =
   | chinchilla_woke
   | rim_down
 
+// A kick that adds less than this many millimeters a second is neither seen nor heard.
+pub const faintest_noticed_kick = 20.0
+
 pub type Visit {
   pub readonly leg: Leg,
   pub readonly top: Top,

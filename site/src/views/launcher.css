@@ -6,10 +6,6 @@ fieldset { min-width: 0; margin: 0; padding: 0; border: 0 }
 .choice small { flex-basis: 100%; color: var(--muted-foreground); line-height: 1.3 }
 .choice svg[viewBox="0 0 32 36"] { width: 1.7rem; height: 1.9rem }
 
-.tip-needle { --tip: #2f8fe0 }
-.tip-bead { --tip: #ea3d31 }
-.tip-cork { --tip: #23a862 }
-
 .slider { display: flex; align-items: center; gap: 0.5rem }
 .slider > span:first-child { flex: 0 0 2.8rem }
 .slider input { flex: 1; min-width: 0 }

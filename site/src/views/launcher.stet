@@ -3,6 +3,7 @@ import icons { Icon }
 import ../clock
 import ../controls
 import ../openings
+import ../paint/spinner { colors_for }
 import ../rules/launch { hardest_throw, widest_aim }
 import ../rules/top { Spin, Tip }
 import ../words
@@ -58,11 +59,7 @@ pub view Launcher() {
 view TipChoice() {
   <div class="choice" role="group" aria-label="Tip">
     for tip in Tip.all {
-      <button
-        class="tip-{tip.name}"
-        aria-pressed={tip == controls.launch.tip}
-        on.click={controls.choose_tip(tip)}
-      >
+      <button aria-pressed={tip == controls.launch.tip} on.click={controls.choose_tip(tip)}>
         <TipPicture tip={tip}/>
         {words.tip_name(tip)}
       </button>
@@ -80,7 +77,7 @@ view TipPicture(tip: Tip) {
       :cork => <path d="M11 23h10l-1.5 10h-7z" fill="#e0b98a"/>
     }
     <path d="M2 16q10 3 12 10h4q2-7 12-10z" fill="#b9853d"/>
-    <rect x="1" y="10" width="30" height="7" rx="3" fill="var(--tip)"/>
+    <rect x="1" y="10" width="30" height="7" rx="3" fill={colors_for(tip).bright}/>
   </svg>
 }
 

@@ -35,6 +35,21 @@ pub fn drop_strays() {
   window.on_click(event => notice_click(event), capture: true)
 }
 
+// A canvas that reports each press but a stray one. A mouse's pointerdown doesn't yet say whether
+// it's a repeat, so it waits here for its mousedown, which never comes if that's dropped.
+pub view GuardedCanvas(on.press: PointerEvent, ...canvas) {
+  var mouse_press: PointerEvent? = none
+
+  <canvas
+    on.pointerdown={
+      @mouse_press = if event.touch or event.pen { none } else { event }
+      if @mouse_press is none { on.press(event) }
+    }
+    on.mousedown={if @mouse_press.take() is some(press) { on.press(press) }}
+    ...
+  ></canvas>
+}
+
 fn is_second_tap(event: browser.PointerEvent) -> Bool {
   last = @last_click else return false
   event.pointer_type != "mouse"

@@ -2,6 +2,7 @@
 import browser
 import ../clock
 import ../controls
+import ../double_clicks { GuardedCanvas }
 import ../paint/camera { floor_under, picture_width }
 import ../paint/effect { paint_effect }
 import ../paint/ground { Ground }
@@ -36,9 +37,6 @@ pub view Board() {
   // The pointer that's aiming. A second finger is ignored.
   var pointer: Int? = none
 
-  // A mouse's press waits for its mousedown, which never comes if it's the rest of a double click.
-  var mouse_press: PointerEvent? = none
-
   fn take_hold(event: PointerEvent) {
     if event.button == 0 and @pointer is none { @pointer = event.id }
     aim(event)
@@ -53,18 +51,14 @@ pub view Board() {
     if @pointer == event.id { @pointer = none }
   }
 
-  <canvas
+  <GuardedCanvas
     role="img"
     aria-label={words.picture_summary(play.game)}
     class.aiming={controls.can_aim}
     on.mount={await animate(element)}
-    on.pointerdown={
-      @mouse_press = if event.touch or event.pen { none } else { event }
-      if @mouse_press is none { take_hold(event) }
-    }
-    on.mousedown={if @mouse_press.take() is some(press) { take_hold(press) }}
+    on.press={take_hold(value)}
     on.pointermove={aim(event)}
     on.pointerup={release(event)}
     on.pointercancel={release(event)}
-  ></canvas>
+  />
 }

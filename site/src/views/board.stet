@@ -52,6 +52,7 @@ pub view Board() {
   }
 
   <GuardedCanvas
+    class="house"
     role="img"
     aria-label={words.picture_summary(play.game)}
     class.aiming={controls.can_aim}

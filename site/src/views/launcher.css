@@ -1,5 +1,9 @@
-.launcher, fieldset { display: grid; gap: 0.7rem }
-fieldset { min-width: 0; margin: 0; padding: 0; border: 0 }
+/* On a small screen, app.css parts the buttons from the choices, and puts the score between them. */
+.launcher { display: var(--launcher-display, grid); gap: 0.7rem }
+.go { order: var(--buttons-order, 0); grid-column: 1 / -1 }
+fieldset { order: var(--choices-order, 0); grid-column: 1 / -1 }
+
+fieldset { display: grid; gap: 0.7rem; min-width: 0; margin: 0; padding: 0; border: 0 }
 
 .choice { display: flex; flex-wrap: wrap; gap: 0.3rem 0.4rem }
 .choice button { flex: 1 1 auto; height: auto; min-height: 2.5rem; padding: 0.25rem 0.5rem }

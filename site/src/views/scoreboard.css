@@ -1,4 +1,5 @@
 .scoreboard {
+  order: var(--score-order, 0);
   display: grid;
   gap: 0.4rem;
   padding: 0.6rem 0.85rem;

@@ -45,7 +45,7 @@ fn expect_whole_waiting_top(tab: BrowserTab, tip: Tip) {
 
   color = channels(hex)
   tab.click(words.tip_name(tip))
-  expect tab.attribute(css("[aria-label=Tip] [aria-pressed=true] rect"), "fill") == hex
+  expect tab.attribute(css("[aria-label=Tip] [aria-pressed=true] rect"), "color") == hex
   wait(250ms)
   edge = List.filled_by(8, i => doorstep + from_angle((F64(i) + 0.5) * pi / 4.0) * 18.8)
   expect edge.count(point => is_color_at(tab, project(point, height: 21.0), color)) == 8

@@ -77,7 +77,8 @@ view TipPicture(tip: Tip) {
       :cork => <path d="M11 23h10l-1.5 10h-7z" fill="#e0b98a"/>
     }
     <path d="M2 16q10 3 12 10h4q2-7 12-10z" fill="#b9853d"/>
-    <rect x="1" y="10" width="30" height="7" rx="3" fill={colors_for(tip).bright}/>
+    // A computed fill would add 4 KB to the page's script, and a computed color doesn't.
+    <rect x="1" y="10" width="30" height="7" rx="3" fill="currentColor" color={colors_for(tip).bright}/>
   </svg>
 }
 

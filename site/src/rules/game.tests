@@ -245,8 +245,8 @@ fn Game.fingerprint(self) -> Int {
   places.sum(place => (place.x * 1000.0 + place.y * 3000.0).to_int_clamped())
 }
 
-// These figures were taken before pins could be cleared away. Albums and links depend on them.
-test "a game in which nothing is cleared goes just as it always has" {
+// Albums and links hold no scores, so a change to these figures would change theirs too.
+test "saved games and links keep their scores" {
   (house, scores, fingerprint) = each(
     (House.cottage, [200, 195, -10, 35, 30, 110, 75, 185, 150, 55], 299315992),
     (House.townhouse, [125, 130, 110, 50, 100, 30, 295, 30, 40, 155], 244329386),

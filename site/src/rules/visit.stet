@@ -78,7 +78,7 @@ pub fn Visit.tip_position(self) -> Vector {
 }
 
 // Plays one tick: the top rolls on, the fallen pins skid, and the top meets any pins and then any
-// walls. `clock` is the game's own count of them, by which falls are dated.
+// walls. `clock` is the game's own count of ticks, by which falls are dated.
 pub fn Visit.step(
   edit self,
   plan: Plan,

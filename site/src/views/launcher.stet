@@ -78,7 +78,15 @@ view TipPicture(tip: Tip) {
     }
     <path d="M2 16q10 3 12 10h4q2-7 12-10z" fill="#b9853d"/>
     // A computed fill would add 4 KB to the page's script, and a computed color doesn't.
-    <rect x="1" y="10" width="30" height="7" rx="3" fill="currentColor" color={colors_for(tip).bright}/>
+    <rect
+      x="1"
+      y="10"
+      width="30"
+      height="7"
+      rx="3"
+      fill="currentColor"
+      color={colors_for(tip).bright}
+    />
   </svg>
 }
 

@@ -221,6 +221,11 @@ fn Visit.meet_pin(
   pin = rack.pins[index]
   (spot, away) = (pin.spot, pin.position() - @position)
   is_touching = away.length() < F64(rim_radius) + pin.radius()
+
+  // The prover doesn't work out these sums of floats by itself. It needs them to see that the reach
+  // here, for a standing pin and a lying one, is the one that the claims give.
+  prove F64(rim_radius) + 9.0 == 29.0 and F64(rim_radius) + 15.0 == 35.0
+
   if pin.is_down() and not is_touching { return }
   push = if is_touching { @shove(away.direction()) } else { crash else return }
   if not rack.knock(index, push, clock) { return }
